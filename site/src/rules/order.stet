@@ -1,0 +1,170 @@
+// The three-way match of one order with its receipts and its invoices.
+import ./papers { Authority, Day, Entry, Invoice, Payment, Receipt, Ruling, Settlement }
+import ./tolerances { Line, Tolerances, Units }
+
+pub type Order {
+  pub readonly lines: List<Line>,
+  pub readonly receipts: List<Receipt> = [],
+  pub readonly entries: List<Entry> = [],
+}
+  claim every entry in @entries { entry.invoice.lines.size == @lines.size }
+  // A received unit supports only one invoiced unit.
+  claim every item in 0..@lines.size {
+    @entries.sum(entry => entry.supported_units(item))
+      <= @receipts.sum(receipt => receipt.units_of(item))
+  }
+  // An invoice clears automatically only when every line is within the tolerances.
+  claim every entry in @entries { is_justified(entry, @lines) }
+  // The harm: nothing is paid for twice, or without being ordered and received, unless someone
+  // chose to take that risk.
+  claim if @entries.all(entry => not took_a_risk(entry)) {
+    every item in 0..@lines.size {
+      paid = @entries.sum(entry => entry.paid_units(item))
+      paid <= @lines[item].units and paid <= @receipts.sum(receipt => receipt.units_of(item))
+    }
+  }
+
+spec fn took_a_risk(entry: Entry) -> Bool {
+  settled = entry.settlement else return false
+  match settled.authority {
+    :automatic(limits) => limits.quantity > 0
+    :person(ruling) => ruling == :pay_as_billed
+  }
+}
+
+// If the invoice cleared automatically, it was paid as billed, and no line was too dear or had too
+// few received units behind it. This is worded apart from `Tolerances.allows`, so as to check it.
+spec fn is_justified(entry: Entry, ordered: [Line]) -> Bool {
+  settled = entry.settlement else return true
+  :automatic(limits) = settled.authority else return true
+  settled.payments.size == ordered.size and every item, paid in settled.payments {
+    entry.invoice.lines.get(item) == paid.line
+      and paid.supported * 1000 >= paid.line.units * (1000 - limits.quantity)
+      and (paid.line.units == 0
+        or paid.line.price * 1000 <= ordered[item].price * (1000 + limits.price))
+  }
+}
+
+// Each entry is as it was, or was on hold and has cleared automatically under these tolerances.
+pub spec fn only_cleared(before: [Entry], after: [Entry], limits: Tolerances) -> Bool {
+  after.size == before.size and every at in 0..before.size {
+    after[at] == before[at]
+      or (before[at].is_held()
+        and after[at].invoice == before[at].invoice
+        and after[at].settlement?.authority == Authority.automatic(limits))
+  }
+}
+
+// Every line is cheap enough, and enough of its units were ordered, received and not yet paid for.
+spec fn Order.should_clear(self, invoice: Invoice, limits: Tolerances) -> Bool {
+  every item in 0..@lines.size {
+    billed = invoice.lines[item]
+    received = @receipts.sum(receipt => receipt.units_of(item))
+    paid = @entries.sum(entry => entry.paid_units(item))
+    unpaid = max(0, min(@lines[item].units, received) - paid)
+    unpaid * 1000 >= billed.units * (1000 - limits.quantity)
+      and (billed.units == 0 or billed.price * 1000 <= @lines[item].price * (1000 + limits.price))
+  }
+}
+
+// No invoice is on hold that these tolerances would pass.
+pub spec fn Order.is_checked(self, limits: Tolerances) -> Bool {
+  every entry in @entries {
+    not (entry.is_held() and @should_clear(entry.invoice, limits))
+  }
+}
+
+pub fn Order.new(take lines: List<Line>) -> Order { Order { lines } }
+
+pub fn Order.received(self, item: Int) -> Int { @receipts.sum(receipt => receipt.units_of(item)) }
+
+pub fn Order.paid(self, item: Int) -> Int { @entries.sum(entry => entry.paid_units(item)) }
+
+// The units that were ordered and received, and aren't yet paid for. Units that were paid ahead of
+// their receipt take it when it comes, so it can't support another invoice too.
+pub fn Order.free(self, item: Int) -> Units {
+  max(0, min(@lines[item].units, @received(item)) - @paid(item))
+}
+
+pub fn Order.matches(self, invoice: Invoice, limits: Tolerances) -> Bool {
+  require invoice.lines.size == @lines.size
+  claim result == @should_clear(invoice, limits)
+
+  every item in 0..@lines.size {
+    limits.allows(invoice.lines[item], @lines[item].price, @free(item))
+  }
+}
+
+pub fn Order.bill(edit self, take invoice: Invoice, limits: Tolerances) {
+  require invoice.lines.size == @lines.size
+  claim @is_checked(limits)
+  claim only_cleared(old @entries + [Entry { invoice }], @entries, limits)
+
+  day = invoice.arrived_on
+  @entries.push(Entry { invoice })
+  @check_holds(limits, day)
+}
+
+// Each new receipt causes the holds on its order to be checked again.
+pub fn Order.receive(edit self, take receipt: Receipt, limits: Tolerances) {
+  claim @receipts == old @receipts + [receipt]
+  claim @is_checked(limits)
+  claim only_cleared(old @entries, @entries, limits)
+
+  day = receipt.reported_on
+  @receipts.push(receipt)
+  @check_holds(limits, day)
+}
+
+// Clears the holds that match, oldest first. Once through is enough, since clearing one only ever
+// leaves fewer units for the others.
+pub fn Order.check_holds(edit self, limits: Tolerances, day: Day) {
+  claim @lines == old @lines and @receipts == old @receipts
+  claim @is_checked(limits)
+  claim only_cleared(old @entries, @entries, limits)
+
+  for at in 0..@entries.size {
+    invariant @lines == old @lines and @receipts == old @receipts
+    invariant only_cleared(old @entries, @entries, limits)
+    invariant every done in 0..at {
+      not (@entries[done].is_held() and @should_clear(@entries[done].invoice, limits))
+    }
+
+    if @entries[at].is_held() and @matches(@entries[at].invoice, limits) {
+      @settle(at, :automatic(limits), day)
+    }
+  }
+}
+
+// Settles a hold on a person's word. An invoice that's already settled is left as it is.
+pub fn Order.rule(edit self, at: Int, ruling: Ruling, day: Day) {
+  require 0 <= at < @entries.size
+  claim if not old @entries[at].is_held() { identical(self, old self) }
+
+  if @entries[at].is_held() { @settle(at, :person(ruling), day) }
+}
+
+fn Order.settle(edit self, at: Int, authority: Authority, day: Day) {
+  proved require 0 <= at < @entries.size and @entries[at].is_held()
+  proved require if authority is :automatic(limits) { @should_clear(@entries[at].invoice, limits) }
+  claim every item in 0..@lines.size {
+    @entries.sum(entry => entry.paid_units(item))
+      >= (old @entries).sum(entry => entry.paid_units(item))
+  }
+
+  billed = @entries[at].invoice.lines
+  payments = List.filled_by(@lines.size, item => @payment(item, billed[item], authority))
+  @entries[at].settlement = Settlement { day, authority, payments }
+}
+
+fn Order.payment(self, item: Int, billed: Line, authority: Authority) -> Payment {
+  supported = min(billed.units, @free(item))
+  match authority {
+    :automatic(_) | :person(:pay_as_billed) => Payment { line: billed, supported }
+    :person(:pay_what_matches) => {
+      price = min(billed.price, @lines[item].price)
+      Payment { line: Line { units: supported, price }, supported }
+    }
+    :person(:cancel) => Payment { line: Line { ..billed, units: 0 }, supported: 0 }
+  }
+}

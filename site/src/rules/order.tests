@@ -1,0 +1,77 @@
+const exact = Tolerances { price: 0, quantity: 0 }
+const loose = Tolerances { price: 20, quantity: 50 }
+
+// The order is for 100 bolts at $10 and 40 nuts at $5.
+fn hardware() -> Order {
+  Order([Line { units: 100, price: 1000 }, Line { units: 40, price: 500 }])
+}
+
+fn invoice(bolts: Units, nuts: Units, nut_price: Units = 500) -> Invoice {
+  lines: List<Line> = [Line { units: bolts, price: 1000 }, Line { units: nuts, price: nut_price }]
+  Invoice { number: 1, arrived_on: 1, delivered_on: 0, lines }
+}
+
+fn receipt(bolts: Units, nuts: Units) -> Receipt {
+  Receipt { delivered_on: 0, reported_on: 3, units: [bolts, nuts] }
+}
+
+fn held(order: Order) -> List<Bool> { order.entries.map(entry => entry.is_held()) }
+
+test "an invoice waits until partial deliveries cover every line" {
+  var order = hardware()
+  order.bill(invoice(100, 40), exact)
+  order.receive(receipt(100, 15), exact)
+  expect held(order) == [true]
+  order.receive(receipt(0, 25), exact)
+  expect order.entries[0].settlement?.day == 3
+  expect order.entries[0].settlement?.amount() == 120_000
+}
+
+test "two invoices can't share a receipt, and the older gets it" {
+  var order = hardware()
+  order.bill(invoice(50, 20), loose)
+  order.bill(invoice(50, 20), loose)
+  order.receive(receipt(50, 20), loose)
+  expect held(order) == [false, true]
+}
+
+test "one dear line holds its whole invoice, but not the next" {
+  var order = hardware()
+  order.bill(invoice(50, 20, nut_price: 511), loose)
+  order.bill(invoice(50, 20, nut_price: 510), loose)
+  order.receive(receipt(100, 40), loose)
+  expect held(order) == [true, false]
+}
+
+test "units beyond the order aren't matched, even if they were received" {
+  var order = hardware()
+  order.receive(receipt(120, 40), exact)
+  order.bill(invoice(120, 40), exact)
+  expect held(order) == [true]
+}
+
+test "a late receipt goes to the invoice that was paid ahead of it" {
+  var order = hardware()
+  order.bill(invoice(50, 20), exact)
+  order.rule(0, :pay_as_billed, 2)
+  order.bill(invoice(50, 20), exact)
+  order.receive(receipt(50, 20), exact)
+  expect held(order) == [false, true]
+}
+
+test "a corrected invoice pays for what came, at the order's price, and only once" {
+  var order = hardware()
+  order.receive(receipt(90, 40), exact)
+  order.bill(invoice(100, 40, nut_price: 600), exact)
+  order.rule(0, :pay_what_matches, 4)
+  order.rule(0, :pay_as_billed, 5)
+  expect order.entries[0].settlement?.amount() == 110_000
+}
+
+test "a canceled invoice uses no units" {
+  var order = hardware()
+  order.receive(receipt(90, 40), exact)
+  order.bill(invoice(100, 40), exact)
+  order.rule(0, :cancel, 4)
+  expect (order.free(0), order.free(1)) == (90, 40)
+}

@@ -1,0 +1,45 @@
+// The papers that are filed under an order. Each has one line for each line of the order, in the
+// same place, with no units where it doesn't cover that item.
+import ./tolerances { Line, Tolerances, Units }
+
+// Days are working days, counted from the first of the quarter.
+pub type Day = Int
+
+// A warehouse's report of one delivery, which may be only part of the order.
+pub data Receipt { delivered_on: Day, reported_on: Day, units: List<Units> }
+
+pub fn Receipt.units_of(self, item: Int) -> Units { @units.get(item) else 0 }
+
+// `delivered_on` is the day of the delivery that the supplier says it's billing for.
+pub data Invoice { number: Int, arrived_on: Day, delivered_on: Day, lines: List<Line> }
+
+pub fn Invoice.amount(self) -> Int { @lines.sum(line => line.amount()) }
+
+// What a person can decide about an invoice that doesn't match.
+pub type Ruling = pay_as_billed | pay_what_matches | cancel
+
+pub type Authority = automatic(Tolerances) | person(Ruling)
+
+// `supported` is how many of the paid units were each given a received unit of their own.
+pub data Payment { line: Line, supported: Units } where supported <= line.units
+
+pub data Settlement { day: Day, authority: Authority, payments: List<Payment> }
+
+pub fn Settlement.amount(self) -> Int { @payments.sum(payment => payment.line.amount()) }
+
+// An invoice is on hold until it has a settlement.
+pub data Entry { invoice: Invoice, settlement: Settlement? = none }
+
+pub fn Entry.is_held(self) -> Bool { @settlement is none }
+
+pub fn Entry.paid_units(self, item: Int) -> Units {
+  settled = @settlement else return 0
+  settled.payments.get(item)?.line.units else 0
+}
+
+pub fn Entry.supported_units(self, item: Int) -> Units {
+  claim result <= @paid_units(item)
+
+  settled = @settlement else return 0
+  settled.payments.get(item)?.supported else 0
+}
