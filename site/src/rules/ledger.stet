@@ -1,0 +1,74 @@
+// All the orders, and the tolerances in force. Nothing outside this file can change either.
+import ./order { Order, only_cleared }
+import ./papers { Day, Entry, Invoice, Receipt, Ruling }
+import ./tolerances { Line, Tolerances }
+
+// Where an invoice is filed: its order's place in the ledger, and its own place under that order.
+pub data Place { order: Int, entry: Int }
+
+pub type Ledger { pub readonly tolerances: Tolerances, pub readonly orders: List<Order> = [] }
+  // No invoice is ever left on hold that the receipts so far and today's tolerances would clear.
+  claim every filed in @orders { filed.is_checked(@tolerances) }
+
+pub fn Ledger.new(limits: Tolerances) -> Ledger { Ledger { tolerances: limits } }
+
+pub fn Ledger.add_order(edit self, take lines: List<Line>) { @orders.push(Order(lines)) }
+
+pub fn Ledger.bill(edit self, id: Int, take invoice: Invoice) {
+  require 0 <= id < @orders.size
+  claim @tolerances == old @tolerances
+  claim only_cleared(
+    old @orders[id].entries + [Entry { invoice }],
+    @orders[id].entries,
+    @tolerances,
+  )
+  claim every other in 0..@orders.size { other == id or @orders[other] == (old @orders)[other] }
+
+  @orders[id].bill(invoice, @tolerances)
+}
+
+pub fn Ledger.receive(edit self, id: Int, take receipt: Receipt) {
+  require 0 <= id < @orders.size
+  claim @tolerances == old @tolerances
+  claim @orders[id].receipts == old @orders[id].receipts + [receipt]
+  claim only_cleared(old @orders[id].entries, @orders[id].entries, @tolerances)
+  claim every other in 0..@orders.size { other == id or @orders[other] == (old @orders)[other] }
+
+  @orders[id].receive(receipt, @tolerances)
+}
+
+// New tolerances apply to the holds at once. What's already settled stays as it is.
+pub fn Ledger.set_tolerances(edit self, limits: Tolerances, day: Day) {
+  claim @tolerances == limits and @orders.size == old @orders.size
+  claim every id in 0..@orders.size {
+    only_cleared((old @orders)[id].entries, @orders[id].entries, limits)
+  }
+
+  @tolerances = limits
+  for edit filed in @orders { filed.check_holds(limits, day) }
+}
+
+pub fn Ledger.rule(edit self, place: Place, ruling: Ruling, day: Day) {
+  @orders[place.order].rule(place.entry, ruling, day)
+}
+
+pub fn Ledger.entry(self, place: Place) -> read Entry { @orders[place.order].entries[place.entry] }
+
+pub fn Ledger.has(self, place: Place) -> Bool {
+  0 <= place.order < @orders.size and 0 <= place.entry < @orders[place.order].entries.size
+}
+
+pub fn Ledger.is_held(self, place: Place) -> Bool { @has(place) and @entry(place).is_held() }
+
+pub fn Ledger.places_where(self, is_wanted: fn(Entry) -> Bool) -> List<Place> {
+  var places = List<Place>()
+  for id, filed in @orders {
+    for at, entry in filed.entries {
+      if is_wanted(entry) { places.push(Place { order: id, entry: at }) }
+    }
+  }
+
+  places
+}
+
+pub fn Ledger.holds(self) -> List<Place> { @places_where(entry => entry.is_held()) }
