@@ -8,11 +8,20 @@ pub data Place { order: Int, entry: Int }
 
 pub type Ledger { pub readonly tolerances: Tolerances, pub readonly orders: List<Order> = [] }
   // No invoice is ever left on hold that the receipts so far and today's tolerances would clear.
-  claim every filed in @orders { filed.is_checked(@tolerances) }
+  claim every order in @orders { order.is_checked(@tolerances) }
 
 pub fn Ledger.new(limits: Tolerances) -> Ledger { Ledger { tolerances: limits } }
 
 pub fn Ledger.add_order(edit self, take lines: List<Line>) { @orders.push(Order(lines)) }
+
+pub fn Ledger.put_on_file(edit self, id: Int, day: Day) {
+  require 0 <= id < @orders.size
+  claim @tolerances == old @tolerances
+  claim only_cleared(old @orders[id].entries, @orders[id].entries, @tolerances)
+  claim every other in 0..@orders.size { other == id or @orders[other] == (old @orders)[other] }
+
+  @orders[id].put_on_file(@tolerances, day)
+}
 
 pub fn Ledger.bill(edit self, id: Int, take invoice: Invoice) {
   require 0 <= id < @orders.size
@@ -45,7 +54,7 @@ pub fn Ledger.set_tolerances(edit self, limits: Tolerances, day: Day) {
   }
 
   @tolerances = limits
-  for edit filed in @orders { filed.check_holds(limits, day) }
+  for edit order in @orders { order.check_holds(limits, day) }
 }
 
 pub fn Ledger.rule(edit self, place: Place, ruling: Ruling, day: Day) {
@@ -62,8 +71,8 @@ pub fn Ledger.is_held(self, place: Place) -> Bool { @has(place) and @entry(place
 
 pub fn Ledger.places_where(self, is_wanted: fn(Entry) -> Bool) -> List<Place> {
   var places = List<Place>()
-  for id, filed in @orders {
-    for at, entry in filed.entries {
+  for id, order in @orders {
+    for at, entry in order.entries {
       if is_wanted(entry) { places.push(Place { order: id, entry: at }) }
     }
   }

@@ -15,6 +15,7 @@ fn two_holds(limits: Tolerances) -> Ledger {
   var books = Ledger(limits)
   for id in 0..2 {
     books.add_order([Line { units: 10, price: 1000 }])
+    books.put_on_file(id, 0)
     books.bill(id, dear_invoice)
   }
 

@@ -2,8 +2,11 @@
 import ./papers { Authority, Day, Entry, Invoice, Payment, Receipt, Ruling, Settlement }
 import ./tolerances { Line, Tolerances, Units }
 
+// Invoices and receipts can quote an order before Purchasing has put it on file. Until then,
+// there's nothing to match them against.
 pub type Order {
   pub readonly lines: List<Line>,
+  pub readonly filed_on: Day? = none,
   pub readonly receipts: List<Receipt> = [],
   pub readonly entries: List<Entry> = [],
 }
@@ -15,6 +18,9 @@ pub type Order {
   }
   // An invoice clears automatically only when every line is within the tolerances.
   claim every entry in @entries { is_justified(entry, @lines) }
+  claim if @filed_on is none {
+    every entry in @entries { entry.settlement?.authority is not some(:automatic(_)) }
+  }
   // The harm: nothing is paid for twice, or without being ordered and received, unless someone
   // chose to take that risk.
   claim if @entries.all(entry => not took_a_risk(entry)) {
@@ -57,7 +63,7 @@ pub spec fn only_cleared(before: [Entry], after: [Entry], limits: Tolerances) ->
 
 // Every line is cheap enough, and enough of its units were ordered, received and not yet paid for.
 spec fn Order.should_clear(self, invoice: Invoice, limits: Tolerances) -> Bool {
-  every item in 0..@lines.size {
+  @filed_on is not none and every item in 0..@lines.size {
     billed = invoice.lines[item]
     received = @receipts.sum(receipt => receipt.units_of(item))
     paid = @entries.sum(entry => entry.paid_units(item))
@@ -90,9 +96,18 @@ pub fn Order.matches(self, invoice: Invoice, limits: Tolerances) -> Bool {
   require invoice.lines.size == @lines.size
   claim result == @should_clear(invoice, limits)
 
+  if @filed_on is none { return false }
   every item in 0..@lines.size {
     limits.allows(invoice.lines[item], @lines[item].price, @free(item))
   }
+}
+
+pub fn Order.put_on_file(edit self, limits: Tolerances, day: Day) {
+  claim @is_checked(limits)
+  claim only_cleared(old @entries, @entries, limits)
+
+  @filed_on = @filed_on else day
+  @check_holds(limits, day)
 }
 
 pub fn Order.bill(edit self, take invoice: Invoice, limits: Tolerances) {

@@ -2,8 +2,14 @@ const exact = Tolerances { price: 0, quantity: 0 }
 const loose = Tolerances { price: 20, quantity: 50 }
 
 // The order is for 100 bolts at $10 and 40 nuts at $5.
-fn hardware() -> Order {
+fn unfiled_hardware() -> Order {
   Order([Line { units: 100, price: 1000 }, Line { units: 40, price: 500 }])
+}
+
+fn hardware() -> Order {
+  var order = unfiled_hardware()
+  order.put_on_file(exact, 0)
+  order
 }
 
 fn invoice(bolts: Units, nuts: Units, nut_price: Units = 500) -> Invoice {
@@ -74,4 +80,13 @@ test "a canceled invoice uses no units" {
   order.bill(invoice(100, 40), exact)
   order.rule(0, :cancel, 4)
   expect (order.free(0), order.free(1)) == (90, 40)
+}
+
+test "an invoice that comes before its order waits for it" {
+  var order = unfiled_hardware()
+  order.receive(receipt(100, 40), loose)
+  order.bill(invoice(100, 40), loose)
+  expect held(order) == [true]
+  order.put_on_file(loose, 6)
+  expect order.entries[0].settlement?.day == 6
 }
