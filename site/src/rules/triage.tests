@@ -1,0 +1,50 @@
+import ./papers { Invoice, Receipt }
+import ./tolerances { Cents, Line, Units }
+
+const exact = Tolerances { price: 0, quantity: 0 }
+
+fn bolts() -> Order {
+  var order = Order([Line { units: 100, price: 1000 }])
+  order.put_on_file(exact, 0)
+  order
+}
+
+fn invoice(day: Day, units: Units, price: Cents = 1000) -> Invoice {
+  Invoice { number: 1, arrived_on: day, delivered_on: day, lines: [Line { units, price }] }
+}
+
+fn receipt(day: Day, units: Units) -> Receipt {
+  Receipt { delivered_on: day, reported_on: day + 1, units: [units] }
+}
+
+test "an invoice waits for its own delivery's receipt, and is short if that's too small" {
+  var order = bolts()
+  order.receive(receipt(1, 10), exact)
+  order.bill(invoice(4, 60), exact)
+  expect cause_of(order, 0, exact) == :no_receipt and unreported_delivery(order, 0) == 4
+  order.receive(receipt(4, 45), exact)
+  expect cause_of(order, 0, exact) == :short
+}
+
+test "faults that no receipt could mend are named before the receipt comes" {
+  var order = bolts()
+  order.bill(invoice(1, 50, price: 1001), exact)
+  order.bill(invoice(2, 101), exact)
+  order.bill(invoice(1, 50), exact)
+  expect [0, 1, 2].map(at => cause_of(order, at, exact)) == [:price, :beyond_order, :duplicate]
+}
+
+test "a price can't be faulted before the order is on file" {
+  var order = Order([Line { units: 100, price: 1000 }])
+  order.bill(invoice(1, 50, price: 2000), exact)
+  expect cause_of(order, 0, exact) == :no_order
+}
+
+test "an invoice whose units went to one that was paid early waits for that one's receipt" {
+  var order = bolts()
+  order.bill(invoice(1, 50), exact)
+  order.rule(0, :pay_as_billed, 1)
+  order.bill(invoice(3, 50), exact)
+  order.receive(receipt(3, 50), exact)
+  expect cause_of(order, 1, exact) == :no_receipt and unreported_delivery(order, 1) == 1
+}
