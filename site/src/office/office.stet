@@ -1,0 +1,74 @@
+// The accounts office: its books, what it has learned, and how it's told to work.
+import ../rules/lag { Lag, Outcome }
+import ../rules/ledger { Ledger, Place }
+import ../rules/papers { Day, Receipt }
+import ../rules/tolerances { Tolerances }
+import ../world/cast { Site }
+import ../world/deals { Deal, Delivery }
+
+pub const opening_tolerances = Tolerances { price: 3, quantity: 0 }
+
+pub data Office {
+  // Each deal has the same place here as its order has in the ledger.
+  deals: List<Deal>,
+  today: Day,
+  books: Ledger,
+  lags: List<Lag>,
+}
+
+// Opens on the morning of `today`, with that day's mail already in.
+pub fn Office.new(take all: List<Deal>, today: Day) -> Office {
+  var books = Ledger(opening_tolerances)
+  for deal in all { books.add_order(deal.lines) }
+  var opened = Office { deals: all, today, books, lags: Site.all.map(_ => Lag()) }
+  opened.open_mail()
+  opened
+}
+
+pub fn Office.lag(self, site: Site) -> read Lag { @lags[Int(site)] }
+
+pub fn Office.start_next_day(edit self) {
+  @today += 1
+  @open_mail()
+}
+
+fn Office.open_mail(edit self) {
+  for id in 0..@deals.size {
+    if @deals[id].filed_on == @today { @file_order(id) }
+    for part in 0..@deals[id].deliveries.size {
+      if @deals[id].deliveries[part].reported_on == @today { @file_receipt(id, part) }
+    }
+
+    for invoice in @deals[id].invoices {
+      if invoice.arrived_on == @today { @books.bill(id, invoice) }
+    }
+  }
+}
+
+// A paper that a clerk has already fetched isn't filed again when it comes in the mail.
+pub fn Office.file_order(edit self, id: Int) {
+  if @books.orders[id].filed_on is not none { return }
+  @books.put_on_file(id, @today)
+
+  // Orders that are on file from the start say nothing about how long the late ones take.
+  outcome = outcome_of(@deals[id].placed_on, @deals[id].filed_on)
+  if outcome != :took(0) { @lags[Int(Site.purchasing)].learn(outcome) }
+}
+
+pub fn Office.file_receipt(edit self, id: Int, part: Int) {
+  delivery = @deals[id].deliveries[part]
+  if @has_receipt(id, delivery) { return }
+  receipt = Receipt { delivered_on: delivery.day, reported_on: @today, units: delivery.units }
+  @books.receive(id, receipt)
+  @lags[Int(@deals[id].warehouse)].learn(outcome_of(delivery.day, delivery.reported_on))
+}
+
+pub fn Office.has_receipt(self, id: Int, delivery: Delivery) -> Bool {
+  @books.orders[id].receipts.any(receipt => receipt.delivered_on == delivery.day)
+}
+
+// A site that's hurried says when it would have reported, and that's the lag that is learned.
+// Otherwise calls would make a slow warehouse look quick.
+fn outcome_of(start: Day, reported_on: Day?) -> Outcome {
+  if reported_on is some(day) { :took(day - start) } else { :lost }
+}

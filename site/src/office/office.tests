@@ -1,0 +1,24 @@
+import ./samples { idle, sample }
+
+test "a hold clears on the morning that its receipt comes, and the lag is learned then" {
+  var office = Office([sample(3, site: :joliet)], 0)
+  idle(edit office, 2)
+  expect office.books.holds().size == 1 and office.lag(:joliet).outcomes.is_empty()
+  idle(edit office, 1)
+  expect office.books.holds().is_empty()
+  expect office.lag(:joliet).outcomes == [:took(3)] and office.lag(:reno).outcomes.is_empty()
+}
+
+test "a receipt that was fetched early isn't counted again" {
+  var office = Office([sample(3)], 0)
+  office.file_receipt(0, 0)
+  idle(edit office, 5)
+  expect office.books.orders[0].received(0) == 100 and office.lag(:reno).outcomes == [:took(3)]
+}
+
+test "only late orders teach Purchasing's lag" {
+  var office = Office([sample(0), Deal { ..sample(0), filed_on: 4 }], 0)
+  expect office.books.holds().map(place => place.order) == [1]
+  idle(edit office, 4)
+  expect office.books.holds().is_empty() and office.lag(:purchasing).outcomes == [:took(4)]
+}

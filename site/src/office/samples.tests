@@ -1,0 +1,42 @@
+// Small deals for the office's tests, whose figures are easy to work out by hand.
+import ../rules/papers { Day, Invoice }
+import ../rules/tolerances { Cents, Line, Units }
+import ../world/cast { Site }
+import ../world/deals { Deal, Delivery }
+import ./office { Office }
+
+// 100 units at $10 are ordered, delivered and billed on day 0. Alder gives 2% off until day 8.
+pub fn sample(
+  reported_on: Day?,
+  site: Site = :reno,
+  price: Cents = 1000,
+  delivered: Units = 100,
+) -> Deal {
+  Deal {
+    supplier: :alder,
+    warehouse: site,
+    products: [:cartons],
+    lines: [Line { units: 100, price: 1000 }],
+    placed_on: 0,
+    filed_on: 0,
+    deliveries: [Delivery { day: 0, units: [delivered], reported_on }],
+    invoices: [
+      Invoice { number: 1, arrived_on: 0, delivered_on: 0, lines: [Line { units: 100, price }] },
+    ],
+  }
+}
+
+// It's day 0, and every site has been seen to take 2, 2 and 4 days.
+pub fn seasoned(all: List<Deal>) -> Office {
+  var opened = Office(all, 0)
+  for edit lag in opened.lags {
+    for days in [2, 2, 4] { lag.learn(:took(days)) }
+  }
+
+  opened
+}
+
+// Days pass with no calls.
+pub fn idle(edit opened: Office, days: Int) {
+  for _ in 0..days { opened.start_next_day() }
+}
