@@ -8,12 +8,16 @@ import ../world/deals { Deal, Delivery }
 
 pub const opening_tolerances = Tolerances { price: 3, quantity: 0 }
 
+// A hold needs a call once the chance that its paper comes unprompted is below this percentage.
+pub type Threshold = Int where 1 <= it <= 100
+
 pub data Office {
   // Each deal has the same place here as its order has in the ledger.
   deals: List<Deal>,
   today: Day,
   books: Ledger,
   lags: List<Lag>,
+  threshold: Threshold = 50,
 }
 
 // Opens on the morning of `today`, with that day's mail already in.
