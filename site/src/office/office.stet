@@ -3,13 +3,18 @@ import ../rules/lag { Lag, Outcome }
 import ../rules/ledger { Ledger, Place }
 import ../rules/papers { Day, Receipt }
 import ../rules/tolerances { Tolerances }
-import ../world/cast { Site }
+import ../world/cast { Clerk, Site }
 import ../world/deals { Deal, Delivery }
 
 pub const opening_tolerances = Tolerances { price: 3, quantity: 0 }
 
 // A hold needs a call once the chance that its paper comes unprompted is below this percentage.
 pub type Threshold = Int where 1 <= it <= 100
+
+// What a call turned up. A paper that was `hurried` would have come anyway.
+pub type Finding = hurried | found_lost | corrected(saved: Int) | canceled
+
+pub data Call { day: Day, clerk: Clerk, site: Site, place: Place, finding: Finding }
 
 pub data Office {
   // Each deal has the same place here as its order has in the ledger.
@@ -18,6 +23,11 @@ pub data Office {
   books: Ledger,
   lags: List<Lag>,
   threshold: Threshold = 50,
+  // Each clerk's sites. Every site is in just one of the lists.
+  desks: List<List<Site>> = [[:joliet, :savannah, :laredo], [:reno, :purchasing], [:tacoma]],
+  // The holds that the team leader has put at the front of the line, whatever their forecast.
+  urgent: List<Place> = [],
+  calls: List<Call> = [],
 }
 
 // Opens on the morning of `today`, with that day's mail already in.
@@ -30,6 +40,17 @@ pub fn Office.new(take all: List<Deal>, today: Day) -> Office {
 }
 
 pub fn Office.lag(self, site: Site) -> read Lag { @lags[Int(site)] }
+
+pub fn Office.clerk_for(self, site: Site) -> Clerk {
+  Clerk.all[@desks.find_where(desk => desk.has(site)) else panic("a site has no clerk")]
+}
+
+// `position` is where the site is listed among the clerk's others.
+pub fn Office.assign(edit self, site: Site, clerk: Clerk, position: Size) {
+  for edit desk in @desks { desk.retain(other => other != site) }
+  edit desk = @desks[Int(clerk)]
+  desk.insert(min(position, desk.size), site)
+}
 
 pub fn Office.start_next_day(edit self) {
   @today += 1
