@@ -1,0 +1,56 @@
+// What the holds have cost. This is the score, so unlike the forecasts, it knows what was really
+// delivered.
+import ../rules/ledger { Place }
+import ./holds
+import ./office { Office }
+
+// The sums are in cents. `overpriced` was paid above the orders' prices, and `undelivered` was paid
+// for goods that never come.
+pub data Costs { missed: Int = 0, overpriced: Int = 0, undelivered: Int = 0 }
+
+pub fn Costs.overpaid(self) -> Int { @overpriced + @undelivered }
+
+pub fn Costs.total(self) -> Int { @missed + @overpaid() }
+
+pub fn Costs.since(self, earlier: Costs) -> Costs {
+  Costs {
+    missed: @missed - earlier.missed,
+    overpriced: @overpriced - earlier.overpriced,
+    undelivered: @undelivered - earlier.undelivered,
+  }
+}
+
+pub fn to_date(office: Office) -> Costs {
+  var costs = Costs {}
+  for id, order in office.books.orders {
+    for at in 0..order.entries.size {
+      place = Place { order: id, entry: at }
+      costs.missed += missed_discount(office, place)
+      costs.overpriced += paid_above_order(office, place)
+    }
+
+    for item, line in order.lines {
+      delivered = office.deals[id].deliveries.sum(delivery => delivery.units[item])
+      costs.undelivered += max(0, order.paid(item) - delivered) * line.price
+    }
+  }
+
+  costs
+}
+
+// A discount is missed as soon as its last day ends with the invoice still on hold.
+pub fn missed_discount(office: Office, place: Place) -> Int {
+  offer = holds.offer_on(office, place)
+  offer.cents - offer.left_on(office.books.entry(place).settlement?.day else office.today)
+}
+
+pub fn paid_above_order(office: Office, place: Place) -> Int {
+  settled = office.books.entry(place).settlement else return 0
+  var cents = 0
+  for item, paid in settled.payments {
+    agreed = office.books.orders[place.order].lines[item].price
+    cents += paid.line.units * max(0, paid.line.price - agreed)
+  }
+
+  cents
+}
