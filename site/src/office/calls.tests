@@ -29,7 +29,7 @@ test "a call doesn't fetch a receipt for goods that haven't been delivered" {
   expect findings([deal], 0) == [:corrected(40_000)]
 }
 
-test "a clerk makes only so many calls, about her own sites, with the largest discount first" {
+test "a clerk makes only so many calls, about their own sites, with the largest discount first" {
   var office = seasoned([
     sample(0, price: 1100),
     sample(0, price: 1400),
@@ -37,11 +37,11 @@ test "a clerk makes only so many calls, about her own sites, with the largest di
     sample(0, price: 1300),
   ])
   make_todays(edit office)
-  expect called(office) == [1]
-  office.assign(:reno, :amara, 0)
+  expect called(office) == [1, 3]
+  office.assign(:reno, :chloe, 0)
   make_todays(edit office)
   expect called(office) == [1, 3, 2]
-  expect office.calls.map(call => call.clerk) == [:ben, :amara, :amara]
+  expect office.calls.map(call => call.clerk) == [:ben, :ben, :chloe]
 }
 
 test "a discount that can still be saved goes ahead of a larger one that's gone" {
@@ -49,12 +49,12 @@ test "a discount that can still be saved goes ahead of a larger one that's gone"
     seasoned([sample(0, price: 2000), Deal { ..sample(0, price: 1100), supplier: :dunmore }])
   idle(edit office, 9)
   make_todays(edit office)
-  expect called(office) == [1]
+  expect called(office) == [1, 0]
 }
 
 test "an urgent hold goes first, even if it's likely to clear alone" {
   var office = seasoned([sample(0, price: 1100), sample(2)])
   office.urgent.push(Place { order: 1, entry: 0 })
   make_todays(edit office)
-  expect called(office) == [1] and office.urgent.is_empty()
+  expect called(office) == [1, 0] and office.urgent.is_empty()
 }

@@ -15,18 +15,18 @@ pub const warehouses: List<Site> = [:reno, :tacoma, :joliet, :savannah, :laredo]
 
 pub table Clerk | label: Str | full_name: Str    | calls_a_day: Size {
   amara         | "Amara"    | "Amara Okafor"    | 2
-  ben           | "Ben"      | "Ben Castillo"    | 1
+  ben           | "Ben"      | "Ben Castillo"    | 2
   chloe         | "Chloe"    | "Chloe Lindqvist" | 1
 }
 
 // A supplier takes `discount` percent off an invoice that clears within `days` of its arrival.
 pub table Supplier | label: Str            | discount: Int | days: Int {
   alder            | "Alder Packaging"     | 2             | 8
-  brightline       | "Brightline Electric" | 2             | 7
-  corvus           | "Corvus Fasteners"    | 3             | 6
+  brightline       | "Brightline Electric" | 2             | 10
+  corvus           | "Corvus Fasteners"    | 3             | 8
   dunmore          | "Dunmore Chemical"    | 1             | 10
-  eastgate         | "Eastgate Safety"     | 2             | 10
-  ferris           | "Ferris Hydraulics"   | 3             | 8
+  eastgate         | "Eastgate Safety"     | 2             | 12
+  ferris           | "Ferris Hydraulics"   | 3             | 10
 }
 
 pub table Product | label: Str            | supplier: Supplier | price: Cents {

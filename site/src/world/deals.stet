@@ -38,8 +38,8 @@ pub fn invent(seed: Int) -> List<Deal> {
 }
 
 fn invent_deal(edit rng: Rng, placed_on: Day) -> Deal {
-  var deal = place_order(edit rng, placed_on)
   parts = [1, 1, 1, 2, 2, 3][rng.below(6)]
+  var deal = place_order(edit rng, placed_on, parts)
   var day = placed_on + rng.between(1, 2)
   for part in 0..parts {
     shipped = deal.lines.map(line => {
@@ -59,14 +59,15 @@ fn invent_deal(edit rng: Rng, placed_on: Day) -> Deal {
   deal
 }
 
-fn place_order(edit rng: Rng, placed_on: Day) -> Deal {
+// Larger orders are the ones that come in several parts.
+fn place_order(edit rng: Rng, placed_on: Day, parts: Int) -> Deal {
   supplier = Supplier.all[rng.below(Supplier.all.size)]
   warehouse = cast.warehouses[rng.below(cast.warehouses.size)]
   catalog = Product.all.filter(product => product.supplier == supplier)
   products = rng.sample(catalog, rng.between(1, 3))
-  budget = [1500, 3000, 3000, 6000, 14_000][rng.below(5)] * 100
+  budget = rng.between(4000, 9000) * 100 * parts / products.size
   lines = products.map(product => {
-    dozens = 2 + rng.between(budget / 3, budget) / product.price / 12
+    dozens = 2 + rng.between(budget / 2, budget) / product.price / 12
     Line { units: dozens * 12, price: product.price }
   })
 
@@ -82,14 +83,14 @@ fn place_order(edit rng: Rng, placed_on: Day) -> Deal {
 }
 
 fn ship(edit rng: Rng, edit deal: Deal, shipped: [Line], day: Day) {
-  missing = slip(edit rng, small: 0.07, large: 0.03)
+  missing = slip(edit rng, small: 0.09, large: 0.03)
   var units: List<Units> = shipped.map(line => line.units)
   short_item = rng.below(units.size)
   units[short_item] -= (units[short_item] * missing).ceil_div(1000)
   reported_on = report_day(edit rng, deal.warehouse, day)
   deal.deliveries.push(Delivery { day, units, reported_on })
 
-  markup = habits.surcharge(deal.supplier, day) + slip(edit rng, small: 0.14, large: 0.05)
+  markup = habits.surcharge(deal.supplier, day) + slip(edit rng, small: 0.16, large: 0.06)
   lines = shipped.map(line => Line { ..line, price: line.price + line.price * markup / 1000 })
   arrived_on = day + rng.between(0, 2)
   deal.invoices.push(Invoice { number: 0, arrived_on, delivered_on: day, lines })
@@ -98,8 +99,8 @@ fn ship(edit rng: Rng, edit deal: Deal, shipped: [Line], day: Day) {
 // The size of a supplier's mistake in tenths of a percent, given the chance of each kind.
 fn slip(edit rng: Rng, small: F64, large: F64) -> Int {
   roll = rng.float()
-  if roll < large { return rng.between(25, 90) }
-  if roll < large + small { min(rng.between(2, 25), rng.between(2, 25)) } else { 0 }
+  if roll < large { return rng.between(20, 80) }
+  if roll < large + small { min(rng.between(2, 16), rng.between(2, 16)) } else { 0 }
 }
 
 // The mean of two draws makes a middling lag likelier than an extreme one.
