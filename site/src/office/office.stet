@@ -52,12 +52,8 @@ pub fn Office.assign(edit self, site: Site, clerk: Clerk, position: Size) {
   desk.insert(min(position, desk.size), site)
 }
 
-pub fn Office.start_next_day(edit self) {
-  @today += 1
-  @open_mail()
-}
-
-fn Office.open_mail(edit self) {
+// Call this once each morning.
+pub fn Office.open_mail(edit self) {
   for id in 0..@deals.size {
     if @deals[id].filed_on == @today { @file_order(id) }
     for part in 0..@deals[id].deliveries.size {

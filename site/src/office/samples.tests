@@ -38,5 +38,8 @@ pub fn seasoned(all: List<Deal>) -> Office {
 
 // Days pass with no calls.
 pub fn idle(edit opened: Office, days: Int) {
-  for _ in 0..days { opened.start_next_day() }
+  for _ in 0..days {
+    opened.today += 1
+    opened.open_mail()
+  }
 }
