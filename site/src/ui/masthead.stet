@@ -1,0 +1,51 @@
+// The title, the date, and the buttons that move time on.
+import icons { Icon }
+import ../world/calendar
+import ./session { Pace }
+
+pub view Masthead() {
+  <header>
+    <h1>"Invoices " <span class="stamp">"on Hold"</span></h1>
+    <Today/>
+    <ClockButtons/>
+  </header>
+}
+
+view Today() {
+  <div class="today">
+    <p>
+      if session.is_over {
+        <strong>"Quarter closed"</strong>
+      } else {
+        <strong>{calendar.full_date(session.today)}</strong>
+        <span class="muted">"Week {calendar.week_of(session.today)} of {calendar.weeks}"</span>
+      }
+    </p>
+    <progress
+      aria-label="The quarter so far"
+      max={calendar.quarter_days}
+      value={session.today}
+    ></progress>
+  </div>
+}
+
+view ClockButtons() {
+  live days_to_monday = calendar.days_a_week - session.today % calendar.days_a_week
+
+  <div class="row clock">
+    <button class="primary" disabled={session.is_over} on.click={session.toggle_running()}>
+      if session.is_running {
+        <Icon name={icons.pause}/> "Pause"
+      } else {
+        <Icon name={icons.play}/> "Run"
+      }
+    </button>
+    <select aria-label="Speed" value={session.pace} on.change={session.set_pace(value)}>
+      for pace in Pace.all { <option value={pace.name}>{pace.label}</option> }
+    </select>
+    <button disabled={session.is_over} on.click={session.advance(1)}>"Next day"</button>
+    <button disabled={session.is_over} on.click={session.advance(@days_to_monday)}>
+      "Next week"
+    </button>
+  </div>
+}

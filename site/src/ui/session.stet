@@ -1,0 +1,55 @@
+// The quarter that the page shows, its clock, and its copy in the browser's storage.
+import storage
+import ../office/diary { Diary, Note }
+import ../office/holds
+import ../office/quarter { Decision }
+
+pub table Pace | label: Str | day_length: Duration {
+  slow         | "Slow"     | 3s
+  normal       | "Normal"   | 1.5s
+  fast         | "Fast"     | 500ms
+}
+
+live saved = storage.slot("quarter", Diary {}, on.outside_change: load())
+
+pub var current = @saved.value.replay()
+pub var is_running = false
+pub var pace = Pace.normal
+
+pub live office = @current.office
+pub live today = @office.today
+pub live is_over = @current.is_over()
+pub live held = holds.all(@office)
+
+task keep_time {
+  run while @is_running
+  restart on @pace
+
+  loop {
+    await sleep(@pace.day_length)
+    advance(1)
+  }
+}
+
+pub fn toggle_running() { @is_running = not @is_running and not @is_over }
+
+pub fn set_pace(chosen: Pace) { @pace = chosen }
+
+pub fn advance(days: Int) {
+  for _ in 0..days { @current.finish_day() }
+  if @is_over { @is_running = false }
+  day = @today
+  @saved.change(it => it.today = day)
+}
+
+pub fn decide(decision: Decision) {
+  @current.decide(decision)
+  note = Note { day: @today, decision }
+  @saved.change(it => it.notes.push(note))
+}
+
+// The clock stops here when another tab moves the quarter on, so that two clocks never drive it.
+fn load() {
+  @is_running = false
+  @current = @saved.value.replay()
+}

@@ -1,0 +1,16 @@
+// How figures are written.
+
+// To the nearest dollar.
+pub fn dollars(cents: Size) -> Text { "${((cents + 50) / 100).with_commas()}" }
+
+pub fn exact_dollars(cents: Size) -> Text {
+  "${(cents / 100).with_commas()}.{(cents % 100).zero_pad(2)}"
+}
+
+pub fn percent(permille: Size) -> Text { "{permille / 10}.{permille % 10}%" }
+
+pub fn days(count: Int) -> Text { count.with_noun("day", "days") }
+
+expect dollars(123_449) == "$1,234" and dollars(123_450) == "$1,235"
+expect exact_dollars(123_405) == "$1,234.05"
+expect percent(3) == "0.3%" and percent(120) == "12.0%"
