@@ -44,3 +44,5 @@ main { display: grid; grid-template-columns: minmax(0, 1fr); gap: 1rem; padding:
 .panel h2 { margin: 0; font-size: 1.2rem; }
 .panel p { margin: 0; }
 .panel hgroup p { font-size: 0.85rem; }
+
+.legend { display: flex; flex-wrap: wrap; gap: 0.2rem 1.2rem; color: var(--muted-foreground); font-size: 0.8rem; }
