@@ -9,7 +9,8 @@
   --call-text: light-dark(#b13c12, #ff9a6c);
 }
 
-body { background: var(--desk); font-variant-numeric: tabular-nums; }
+html, body { background: var(--desk); }
+body { font-variant-numeric: tabular-nums; }
 :root:has(:modal) { overflow: hidden; }
 
 main { display: grid; grid-template-columns: minmax(0, 1fr); gap: 1rem; padding: 1rem var(--gutter) 3rem; }
@@ -31,6 +32,11 @@ main { display: grid; grid-template-columns: minmax(0, 1fr); gap: 1rem; padding:
 }
 .wait.key::before, .wait > .key::before { border-radius: 50%; }
 
+.pair { display: grid; grid-template-columns: minmax(0, 1fr) 21rem; gap: 1rem; }
+@media (max-width: 1100px) {
+  .pair { grid-template-columns: minmax(0, 1fr); }
+}
+
 .panel {
   display: flex;
   flex-direction: column;
@@ -41,7 +47,7 @@ main { display: grid; grid-template-columns: minmax(0, 1fr); gap: 1rem; padding:
   border-radius: 10px;
   background: var(--card);
 }
-.panel h2 { margin: 0; font-size: 1.2rem; }
+.panel h2 { margin: 0; font: 700 1.25rem var(--font-heading); }
 .panel p { margin: 0; }
 .panel hgroup p { font-size: 0.85rem; }
 

@@ -1,4 +1,6 @@
+import widgets/toasts
 import widgets/tooltips
+import ./ui/policy { Policy }
 import ./ui/figures { Figures }
 import ./ui/lanes { Lanes }
 import ./ui/masthead { Masthead }
@@ -7,7 +9,11 @@ view Page() {
   <Masthead/>
   <main>
     <Figures/>
-    <Lanes/>
+    <div class="pair">
+      <Lanes/>
+      <Policy/>
+    </div>
   </main>
+  <toasts.ToastList/>
   <tooltips.Tooltips/>
 }

@@ -1,0 +1,43 @@
+import test_tabs { css, open_tab }
+import ./reading { figures, numbers }
+
+with test_tabs
+
+const price = "Price above the order"
+
+test "applying tolerances does what the preview said, and lasts over a reload" {
+  tab = open_tab("/")
+  before = figures(tab)
+  tab.type(price, "20")
+  count = numbers(tab, ".preview strong")[0]
+  overpriced = numbers(tab, ".preview b")[1]
+  expect count > 0 and overpriced > 0 and figures(tab) == before
+
+  tab.click("Apply")
+  after = figures(tab)
+  expect after[0] + after[1] == before[0] + before[1] - count and after[3] == overpriced
+  expect tab.is_visible("Tolerances changed. {count} holds cleared.")
+  tab.reload()
+  expect figures(tab) == after and tab.texts(css(".reading strong")) == ["2.0%", "0.0%", "50%"]
+}
+
+test "a draft isn't in force while days pass, and can be discarded" {
+  tab = open_tab("/")
+  untouched = open_tab("/", browser: "other")
+  tab.type(price, "50")
+  tab.type("Units with no receipt", "50")
+  tab.click("Next week")
+  untouched.click("Next week")
+  expect figures(tab) == figures(untouched) and tab.value(price) == "50"
+  tab.click("Discard")
+  expect tab.value(price) == "3" and not tab.is_visible("Apply")
+}
+
+test "with no patience every hold needs a call, and that can be taken back" {
+  tab = open_tab("/")
+  before = figures(tab)
+  tab.type("Call once the chance is under", "100")
+  expect figures(tab)[..2] == [before[0] + before[1], 0]
+  tab.type("Call once the chance is under", "50")
+  expect figures(tab) == before
+}
