@@ -1,6 +1,7 @@
 import widgets/toasts
 import widgets/tooltips
 import ./ui/policy { Policy }
+import ./ui/desks { Desks }
 import ./ui/figures { Figures }
 import ./ui/lanes { Lanes }
 import ./ui/masthead { Masthead }
@@ -13,6 +14,7 @@ view Page() {
       <Lanes/>
       <Policy/>
     </div>
+    <Desks/>
   </main>
   <toasts.ToastList/>
   <tooltips.Tooltips/>

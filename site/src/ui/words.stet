@@ -1,4 +1,5 @@
-// How figures are written.
+// How figures and findings are written.
+import ../office/office { Finding }
 
 // To the nearest dollar.
 pub fn dollars(cents: Size) -> Text { "${((cents + 50) / 100).with_commas()}" }
@@ -10,6 +11,15 @@ pub fn exact_dollars(cents: Size) -> Text {
 pub fn percent(permille: Size) -> Text { "{permille / 10}.{permille % 10}%" }
 
 pub fn days(count: Int) -> Text { count.with_noun("day", "days") }
+
+pub fn finding(found: Finding) -> Text {
+  match found {
+    :hurried => "paper was on its way"
+    :found_lost => "lost paperwork found"
+    :corrected(saved) => "corrected by {dollars(saved)}"
+    :canceled => "duplicate canceled"
+  }
+}
 
 expect dollars(123_449) == "$1,234" and dollars(123_450) == "$1,235"
 expect exact_dollars(123_405) == "$1,234.05"
