@@ -1,8 +1,11 @@
+import widgets/dialog
 import widgets/toasts
 import widgets/tooltips
 import ./ui/policy { Policy }
 import ./ui/desks { Desks }
 import ./ui/figures { Figures }
+import ./ui/invoice_sheet { InvoiceSheet }
+import ./ui/session
 import ./ui/lanes { Lanes }
 import ./ui/masthead { Masthead }
 
@@ -16,6 +19,8 @@ view Page() {
     </div>
     <Desks/>
   </main>
+  if session.opened is some(place) { <InvoiceSheet place={place}/> }
+  <dialog.ConfirmDialog/>
   <toasts.ToastList/>
   <tooltips.Tooltips/>
 }

@@ -4,6 +4,7 @@ import extra/sortable
 import ../office/calls
 import ../office/office { Call }
 import ../world/cast { Clerk, Site }
+import ./invoice_sheet { InvoiceLink }
 import ./session
 import ./words
 
@@ -74,7 +75,7 @@ view LatestCalls(clerk: Clerk) {
 
 view CallLine(call: Call) {
   <li>
-    "INV-{session.office.books.entry(call.place).invoice.number}"
+    <InvoiceLink place={call.place}/>
     " {words.finding(call.finding)}"
   </li>
 }

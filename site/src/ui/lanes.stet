@@ -25,6 +25,7 @@ pub view Lanes() {
       <span class="key wait">"Likely to clear alone"</span>
       <span class="key call">"Needs a call"</span>
       <span class="key call hollow">"No discount left to save"</span>
+      <span>"Mail comes first thing, so a mark has missed the bar it stands on."</span>
     </p>
   </section>
 }
@@ -89,6 +90,7 @@ view Marks(held: [Hold], room: Size) {
       tabindex="-1"
       aria-label="Hold {hold.number}"
       data-tip="INV-{hold.number} · {words.dollars(hold.amount)} · {hold.cause.label}"
+      on.click={session.open_invoice(hold.place)}
     ></button>
   }
   if held.size > room { <small class="more">"+{held.size - room}"</small> }

@@ -1,5 +1,6 @@
 // The quarter that the page shows, its clock, and its copy in the browser's storage.
 import storage
+import ../rules/ledger { Place }
 import ../office/diary { Diary, Note }
 import ../office/holds
 import ../office/quarter { Decision }
@@ -16,13 +17,16 @@ pub var current = @saved.value.replay()
 pub var is_running = false
 pub var pace = Pace.normal
 
+// The invoice that's being read. The clock waits meanwhile.
+pub var opened: Place? = none
+
 pub live office = @current.office
 pub live today = @office.today
 pub live is_over = @current.is_over()
 pub live held = holds.all(@office)
 
 task keep_time {
-  run while @is_running
+  run while @is_running and @opened is none
   restart on @pace
 
   loop {
@@ -34,6 +38,10 @@ task keep_time {
 pub fn toggle_running() { @is_running = not @is_running and not @is_over }
 
 pub fn set_pace(chosen: Pace) { @pace = chosen }
+
+pub fn open_invoice(place: Place) { @opened = place }
+
+pub fn close_invoice() { @opened = none }
 
 pub fn advance(days: Int) {
   for _ in 0..days { @current.finish_day() }
@@ -51,5 +59,6 @@ pub fn decide(decision: Decision) {
 // The clock stops here when another tab moves the quarter on, so that two clocks never drive it.
 fn load() {
   @is_running = false
+  @opened = none
   @current = @saved.value.replay()
 }

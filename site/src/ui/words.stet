@@ -1,5 +1,6 @@
 // How figures and findings are written.
 import ../office/office { Finding }
+import ../rules/papers { Authority }
 
 // To the nearest dollar.
 pub fn dollars(cents: Size) -> Text { "${((cents + 50) / 100).with_commas()}" }
@@ -11,6 +12,17 @@ pub fn exact_dollars(cents: Size) -> Text {
 pub fn percent(permille: Size) -> Text { "{permille / 10}.{permille % 10}%" }
 
 pub fn days(count: Int) -> Text { count.with_noun("day", "days") }
+
+pub fn order_number(id: Int) -> Text { "PO-{7000 + id}" }
+
+pub fn outcome(authority: Authority) -> Str {
+  match authority {
+    :automatic(_) => "Matched"
+    :person(:pay_as_billed) => "Paid anyway"
+    :person(:pay_what_matches) => "Corrected"
+    :person(:cancel) => "Canceled"
+  }
+}
 
 pub fn finding(found: Finding) -> Text {
   match found {

@@ -1,0 +1,48 @@
+// Says in plain words why an invoice is on hold, or how it was settled.
+import ../office/holds { Forecast, Hold, Offer }
+import ../rules/lag { Lag }
+import ../rules/papers { Day, Settlement }
+import ../world/calendar
+import ./words { dollars, percent }
+
+pub fn cause(hold: Hold) -> Text {
+  waited = words.days(hold.forecast?.waited else 0)
+  match hold.cause {
+    :no_order => "After {waited}, Purchasing hasn't put the order on file."
+    :no_receipt => "After {waited}, {hold.site.label} hasn't reported the delivery."
+    :price => "The price is further above the order's than the tolerance allows."
+    :short => "{hold.site.label} has reported this delivery, and too few units are left to match."
+    :beyond_order => "It bills for more units than are left unpaid on the order."
+    :duplicate => "An earlier invoice bills for the same delivery."
+  }
+}
+
+pub fn odds(forecast: Forecast, learned: Lag) -> Text {
+  expected_on =
+    forecast.expected_on else return "None of its recent reports came this late unprompted."
+  came = learned.came_after(forecast.waited)
+  history =
+    "Lately, {came} of {came + learned.count(:lost)} still missing by now came without a call"
+  "{history}, so the console gives it {forecast.chance}%, probably by {calendar.date(expected_on)}."
+}
+
+pub fn settlement(settled: Settlement) -> Text {
+  paid = "{words.exact_dollars(settled.amount())} was paid on {calendar.date(settled.day)}"
+  match settled.authority {
+    :automatic(limits) => {
+      in_force = "{percent(limits.price)} on price and {percent(limits.quantity)} on units"
+      "{paid}. Every line was within the tolerances then in force: {in_force}."
+    }
+    :person(:pay_as_billed) => "{paid}, on your say-so."
+    :person(:pay_what_matches) => "{paid}, once a clerk had the supplier correct it."
+    :person(:cancel) => "A clerk had the supplier cancel it on {calendar.date(settled.day)}."
+  }
+}
+
+pub fn discount(offer: Offer, settled_on: Day?, today: Day) -> Text {
+  if offer.cents == 0 { return "There's no discount to earn on it." }
+  subject = "The {dollars(offer.cents)} discount"
+  last_day = calendar.date(offer.last_day)
+  if (settled_on else today) > offer.last_day { return "{subject} was missed after {last_day}." }
+  if settled_on is none { "{subject} lasts through {last_day}." } else { "{subject} was earned." }
+}

@@ -1,0 +1,98 @@
+// One invoice: why it's held or how it was settled, and what the team leader can do about it.
+import icons { Icon }
+import widgets/dialog
+import ../office/holds { Hold }
+import ../rules/ledger { Place }
+import ./explain
+import ./session
+import ./words
+
+pub view InvoiceLink(place: Place) {
+  <button class="link" on.click={session.open_invoice(place)}>
+    "INV-{session.office.books.entry(place).invoice.number}"
+  </button>
+}
+
+pub view InvoiceSheet(place: Place) {
+  live entry = session.office.books.entry(place)
+  live deal = session.office.deals[place.order]
+
+  <dialog.Sheet
+    side={:right}
+    class="invoice"
+    aria-label="Invoice"
+    on.close={session.close_invoice()}
+  >
+    <div class="sheet">
+      <header>
+        <hgroup>
+          <h2>"INV-{@entry.invoice.number} · {words.exact_dollars(@entry.invoice.amount())}"</h2>
+          <p>
+            "{@deal.supplier.label} · {words.order_number(place.order)} · {@deal.warehouse.label}"
+          </p>
+        </hgroup>
+        <button class="ghost icon" aria-label="Close" on.click={session.close_invoice()}>
+          <Icon name={icons.x}/>
+        </button>
+      </header>
+      <Verdict place={place}/>
+    </div>
+  </dialog.Sheet>
+}
+
+view Verdict(place: Place) {
+  live settlement = session.office.books.entry(place).settlement
+  live discount =
+    explain.discount(holds.offer_on(session.office, place), @settlement?.day, session.today)
+
+  if @settlement is some(settled) {
+    <div class="verdict">
+      <strong>{words.outcome(settled.authority)}</strong>
+      <p>{explain.settlement(settled)}</p>
+      <p>{@discount}</p>
+    </div>
+  } else {
+    hold = holds.assess(session.office, place)
+    <div class="verdict {if hold.needs_call { "call" } else { "wait" }}">
+      <strong class="key">
+        if hold.needs_call { "Needs a call" } else { "Likely to clear alone" }
+      </strong>
+      <p>
+        {explain.cause(hold)}
+        if hold.forecast is some(forecast) {
+          " {explain.odds(forecast, session.office.lag(hold.site))}"
+        }
+      </p>
+      <p>{@discount}</p>
+      if not session.is_over { <Choices hold={hold}/> }
+    </div>
+  }
+}
+
+view Choices(hold: Hold) {
+  live is_urgent = session.office.urgent.has(hold.place)
+
+  <div class="row">
+    <button
+      aria-pressed={@is_urgent}
+      on.click={session.decide(:set_urgent(hold.place, not @is_urgent))}
+    >
+      <Icon name={icons.phone}/>"Call first"
+    </button>
+    <button on.click={pay_anyway(hold)}><Icon name={icons.banknote}/>"Pay anyway"</button>
+    if @is_urgent {
+      <small>"{session.office.clerk_for(hold.site).label} will put it ahead of other calls."</small>
+    }
+  </div>
+}
+
+action pay_anyway(hold: Hold) {
+  skip if running
+
+  question = "Pay INV-{hold.number} as billed?"
+  detail = "It doesn't match. Anything that wasn't agreed or delivered is an overpayment."
+  is_sure = await dialog.confirm(question, detail: detail, accept: "Pay in full")
+
+  // Another tab may have moved the quarter on while the question was up, which closes the sheet.
+  if is_sure and session.opened == hold.place { session.decide(:pay_anyway(hold.place)) }
+}

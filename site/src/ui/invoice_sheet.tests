@@ -1,0 +1,66 @@
+import test_tabs { css, open_tab, wait }
+import ../office/diary { Diary }
+import ../rules/triage { Cause }
+import ./reading { figures }
+
+with test_tabs
+
+// The hold with this cause and the largest discount on the first morning, which always has a mark.
+fn example(cause: Cause) -> Hold {
+  held = holds.all(Diary {}.replay().office).filter(hold => hold.cause == cause)
+  held.max_by(hold => hold.offer.left_on(0)) else panic("no hold has that cause")
+}
+
+test "the clock waits while an invoice is open" {
+  tab = open_tab("/")
+  tab.click("Run")
+  tab.click("Hold {example(:price).number}")
+  wait(1m)
+  expect tab.texts(css(".verdict strong")) == ["Needs a call"]
+  tab.press("escape")
+  wait(2s)
+  expect tab.texts(css(".today strong")) == ["Tue, Jan 5"]
+}
+
+test "paying anyway asks first, and overpays by what was billed above the order" {
+  hold = example(:price)
+  order = Diary {}.replay().office.books.orders[hold.place.order]
+  var fair = 0
+  for item, line in order.entries[hold.place.entry].invoice.lines {
+    fair += line.units * order.lines[item].price
+  }
+
+  tab = open_tab("/")
+  before = figures(tab)
+  tab.click("Hold {hold.number}")
+  tab.click("Pay anyway")
+  tab.click("Cancel")
+  expect tab.texts(css(".verdict strong")) == ["Needs a call"]
+  tab.click("Pay anyway")
+  tab.click("Pay in full")
+  expect tab.texts(css(".verdict strong")) == ["Paid anyway"] and not tab.is_visible("Pay anyway")
+  tab.click("Close")
+  expect figures(tab) == [before[0] - 1, before[1], 0, (hold.amount - fair + 50) / 100]
+}
+
+test "a payment isn't made if another tab has moved on since it was asked about" {
+  tab = open_tab("/")
+  other = open_tab("/")
+  tab.click("Hold {example(:price).number}")
+  tab.click("Pay anyway")
+  other.type("Call once the chance is under", "55")
+  tab.click("Pay in full")
+  expect figures(tab)[3] == 0
+}
+
+test "Call first gets a waiting hold its call, unless it's pressed again" {
+  hold = example(:no_order)
+  presses = each(1, 2)
+  expect not hold.needs_call
+  tab = open_tab("/")
+  tab.click("Hold {hold.number}")
+  for _ in 0..presses { tab.click("Call first") }
+  tab.click("Close")
+  tab.click("Next day")
+  expect tab.has_text(css(".calls"), "INV-{hold.number}") == (presses == 1)
+}
