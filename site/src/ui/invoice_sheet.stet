@@ -3,6 +3,7 @@ import icons { Icon }
 import widgets/dialog
 import ../office/holds { Hold }
 import ../rules/ledger { Place }
+import ./evidence { Evidence }
 import ./explain
 import ./session
 import ./words
@@ -36,6 +37,7 @@ pub view InvoiceSheet(place: Place) {
         </button>
       </header>
       <Verdict place={place}/>
+      <Evidence place={place}/>
     </div>
   </dialog.Sheet>
 }
