@@ -5,6 +5,7 @@ import ./ui/policy { Policy }
 import ./ui/desks { Desks }
 import ./ui/figures { Figures }
 import ./ui/invoice_sheet { InvoiceSheet }
+import ./ui/registers { Registers }
 import ./ui/session
 import ./ui/lanes { Lanes }
 import ./ui/masthead { Masthead }
@@ -18,6 +19,7 @@ view Page() {
       <Policy/>
     </div>
     <Desks/>
+    <Registers/>
   </main>
   if session.opened is some(place) { <InvoiceSheet place={place}/> }
   <dialog.ConfirmDialog/>
