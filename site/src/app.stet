@@ -2,6 +2,7 @@ import widgets/dialog
 import widgets/toasts
 import widgets/tooltips
 import ./ui/policy { Policy }
+import ./ui/cost_chart { CostChart }
 import ./ui/desks { Desks }
 import ./ui/figures { Figures }
 import ./ui/invoice_sheet { InvoiceSheet }
@@ -18,7 +19,10 @@ view Page() {
       <Lanes/>
       <Policy/>
     </div>
-    <Desks/>
+    <div class="pair">
+      <Desks/>
+      <CostChart/>
+    </div>
     <Registers/>
   </main>
   if session.opened is some(place) { <InvoiceSheet place={place}/> }

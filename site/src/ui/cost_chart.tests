@@ -1,0 +1,70 @@
+import test_tabs { css, open_tab }
+import ../office/diary { Diary, Note }
+import ../office/office { Office }
+import ../rules/tolerances { Tolerances }
+import ./reading { figures, numbers }
+
+// The quarter's missed discounts, worked out from the papers and not by costs.stet.
+fn audit_missed(closed: Office) -> Int {
+  var cents = 0
+  for id, deal in closed.deals {
+    originals = deal.invoices[..deal.deliveries.size]
+    for entry in closed.books.orders[id].entries {
+      last_day = entry.invoice.arrived_on + deal.supplier.days
+      was_in_time = entry.settlement is some(settled) and settled.day <= last_day
+      if 0 <= last_day < 65 and not was_in_time and originals.has(entry.invoice) {
+        cents += entry.invoice.amount() * deal.supplier.discount / 100
+      }
+    }
+  }
+
+  cents
+}
+
+// What was paid before this day, less what the goods that it bought were worth.
+fn audit_overpaid(closed: Office, day: Int) -> Int {
+  var cents = 0
+  for id, deal in closed.deals {
+    settled = closed.books.orders[id].entries.filter_map(entry => entry.settlement)
+    earlier = settled.filter(settlement => settlement.day < day)
+    cents += earlier.sum(settlement => settlement.amount())
+    for item, agreed in deal.lines {
+      paid = earlier.sum(settlement => settlement.payments[item].line.units)
+      cents -= min(paid, deal.deliveries.sum(delivery => delivery.units[item])) * agreed.price
+    }
+  }
+
+  cents
+}
+
+fn audit(take notes: List<Note>) -> (Int, Int) {
+  closed = Diary { today: 65, notes }.replay().office
+  (audit_missed(closed), audit_overpaid(closed, 65) - audit_overpaid(closed, 0))
+}
+
+test "the figures and the chart agree with an audit of the whole quarter" with test_tabs {
+  loosen = Note { day: 0, decision: :tolerate(Tolerances { price: 10, quantity: 15 }) }
+  (missed, overpaid) = audit([loosen])
+  untouched = audit([])
+  yardstick = untouched.0 + untouched.1
+
+  tab = open_tab("/")
+  tab.type("Price above the order", "10")
+  tab.type("Units with no receipt", "15")
+  tab.click("Apply")
+  for _ in 0..13 { tab.click("Next week") }
+
+  expect figures(tab)[2..] == [(missed + 50) / 100, (overpaid + 50) / 100]
+  saved = dollars(yardstick - missed - overpaid)
+  expect tab.texts(css(".comparison")) == ["{saved} less than if you'd changed nothing."]
+
+  top = numbers(tab, ".level")[4] * 100_000
+  for (shape, cents) in [
+    ("polygon.missed", missed),
+    ("polygon.overpaid", missed + overpaid),
+    ("svg[role=img] polyline", yardstick),
+  ] {
+    expect cents <= top
+    expect (tab.attribute(css(shape), "points") else "").contains(" 260,{170 - cents * 170 / top}")
+  }
+}
