@@ -1,6 +1,7 @@
 import widgets/dialog
 import widgets/toasts
 import widgets/tooltips
+import ./ui/bulletin { Bulletin }
 import ./ui/policy { Policy }
 import ./ui/cost_chart { CostChart }
 import ./ui/desks { Desks }
@@ -14,6 +15,7 @@ import ./ui/masthead { Masthead }
 view Page() {
   <Masthead/>
   <main>
+    <Bulletin/>
     <Figures/>
     <div class="pair">
       <Lanes/>

@@ -29,7 +29,13 @@ pub view Desks() {
       for at, clerk in Clerk.all key clerk {
         <div class="desk {clerk.name}">
           <Workload clerk={clerk}/>
-          <sortable.Column board={@board} index={at} label="{clerk.label}'s sites" class="sites">
+          <sortable.Column
+            board={@board}
+            index={at}
+            label="{clerk.label}'s sites"
+            class="sites"
+            inert={session.is_over}
+          >
             view row(site) {
               <span class="name">{site.label}</span>
               <small class="count">"{@queue.count(hold => hold.site == site)} to call"</small>

@@ -1,5 +1,7 @@
 // The title, the date, and the buttons that move time on.
 import icons { Icon }
+import widgets/dialog
+import widgets/menus
 import ../world/calendar
 import ./session { Pace }
 
@@ -47,5 +49,28 @@ view ClockButtons() {
     <button disabled={session.is_over} on.click={session.advance(@days_to_monday)}>
       "Next week"
     </button>
+    <StartOver/>
   </div>
+}
+
+view StartOver() {
+  <menus.Menu class="ghost icon" aria-label="Start over" data-tip="Start over">
+    view label() { <Icon name={icons.rotate_ccw}/> }
+    <menus.MenuItem on.click={start_over(false)}>"With the same invoices"</menus.MenuItem>
+    <menus.MenuItem on.click={start_over(true)}>"With new invoices"</menus.MenuItem>
+  </menus.Menu>
+}
+
+action start_over(with_new_mail: Bool) {
+  skip if running
+
+  detail = "Your decisions and results so far will be lost."
+  if await dialog.confirm(
+    "Go back to week 1?",
+    detail: detail,
+    accept: "Go back",
+    is_destructive: true,
+  ) {
+    session.start_over(with_new_mail)
+  }
 }

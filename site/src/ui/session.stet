@@ -11,7 +11,7 @@ pub table Pace | label: Str | day_length: Duration {
   fast         | "Fast"     | 500ms
 }
 
-live saved = storage.slot("quarter", Diary {}, on.outside_change: load())
+live saved = storage.slot("quarter", Diary {}, on.outside_change: follow_other_tab())
 
 pub var current = @saved.value.replay()
 pub var is_running = false
@@ -56,9 +56,18 @@ pub fn decide(decision: Decision) {
   @saved.change(it => it.notes.push(note))
 }
 
+pub fn start_over(with_new_mail: Bool) {
+  seed = if with_new_mail { u32(Random.below(1 << 32)) } else { @saved.value.seed }
+  fresh = Diary { seed }
+  @saved.set(fresh)
+  show(fresh)
+}
+
 // The clock stops here when another tab moves the quarter on, so that two clocks never drive it.
-fn load() {
+fn follow_other_tab() { show(@saved.value) }
+
+fn show(kept: Diary) {
   @is_running = false
   @opened = none
-  @current = @saved.value.replay()
+  @current = kept.replay()
 }

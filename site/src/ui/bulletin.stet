@@ -1,0 +1,45 @@
+// The brief at the start of the quarter, the news during it, and the result at its end.
+import icons { Icon }
+import ../world/calendar
+import ../world/cast { Clerk }
+import ../world/habits { Change }
+import ./cost_chart
+import ./session
+import ./words { dollars }
+
+pub view Bulletin() {
+  live week = calendar.week_of(session.today)
+  live latest = Change.all.last_where(change => change.week <= @week)
+
+  <div class="bulletin" role="status" class.fresh={@latest?.week == @week}>
+    if session.is_over {
+      <Result/>
+    } else if @latest is some(change) {
+      <Icon name={icons.megaphone}/>
+      <p><strong>"Week {change.week}: "</strong>{change.news}</p>
+    } else {
+      <Icon name={icons.inbox}/>
+      <p>
+        <strong>
+          "Your clerks can make {Clerk.all.sum(clerk => clerk.calls_a_day)} calls a day. "
+        </strong>
+        "Press Run, then adjust tolerances and assignments to lose as little as you can "
+        "to missed discounts and overpayments in {calendar.weeks} weeks."
+      </p>
+    }
+  </div>
+}
+
+view Result() {
+  <div class="result">
+    <h2>"The quarter cost {dollars(session.current.costs().total())}"</h2>
+    <p>
+      "{cost_chart.comparison(session.current.evenings)} "
+      "You leave {session.held.size.with_noun("invoice", "invoices")} on hold."
+    </p>
+  </div>
+  <div class="row">
+    <button on.click={session.start_over(false)}>"Try it again"</button>
+    <button on.click={session.start_over(true)}>"New quarter"</button>
+  </div>
+}

@@ -1,0 +1,44 @@
+import test_tabs { css, open_tab, wait }
+import ./reading { figures, numbers }
+
+with test_tabs
+
+test "news comes in its own week and no sooner" {
+  tab = open_tab("/")
+  tab.click("Next week")
+  expect tab.has_text(css(".bulletin"), "5 calls a day")
+  tab.click("Next week")
+  expect tab.has_text(css(".bulletin.fresh"), "Week 3: Reno's receiving clerk has left")
+}
+
+test "the clock stops at the end, and the same quarter can be tried again" {
+  tab = open_tab("/")
+  opening = figures(tab)
+  tab.store(:local, "quarter", `{"seed": 2, "today": 63, "notes": []}`)
+  tab.click("Run")
+  wait(1m)
+  expect tab.is_disabled("Run") and tab.is_disabled("Next day")
+  expect tab.is_disabled("Price above the order")
+
+  // Each of the three figures is rounded to a dollar by itself.
+  expect (numbers(tab, ".result h2")[0] - figures(tab)[2..].sum()).abs() <= 1
+  tab.click("Try it again")
+  expect figures(tab) == opening and tab.is_enabled("Run")
+}
+
+test "starting over asks first, and new invoices last over a reload" {
+  tab = open_tab("/")
+  opening = tab.texts(css(".figures"))
+  tab.click("Next week")
+  for answer in ["Cancel", "Go back"] {
+    expect tab.is_visible("Week 2 of 13")
+    tab.click("Start over")
+    tab.click("With new invoices")
+    tab.click(answer)
+  }
+
+  fresh = tab.texts(css(".figures"))
+  expect fresh != opening and tab.is_visible("Week 1 of 13")
+  tab.reload()
+  expect tab.texts(css(".figures")) == fresh
+}
