@@ -1,6 +1,7 @@
 // The tables of held and settled invoices.
 import extra/data_table { Column, DataTable, Query, column }
 import widgets/tabs
+import ./weeks { WeekTable }
 import ../rules/ledger { Place }
 import ../world/calendar
 import ./invoice_sheet { InvoiceLink }
@@ -12,6 +13,7 @@ table Register | label: Str {
   calls        | "Need a call"
   likely       | "Likely to clear alone"
   settled      | "Settled"
+  weeks        | "Week by week"
 }
 
 pub view Registers() {
@@ -38,6 +40,7 @@ pub view Registers() {
           held={rows.likely_to_clear(session.office, session.held)}
         />
         :settled => <SettledTable/>
+        :weeks => <WeekTable/>
       }
     </tabs.Panel>
   </section>
