@@ -8,19 +8,19 @@ test "the clock runs at the chosen speed until it's paused" {
   tab = open_tab("/")
   tab.click("Run")
   wait(3.1s)
-  expect tab.texts(date) == ["Wed, Jan 6"]
+  expect tab.texts(date) == ["Wed, Mar 3"]
   tab.type("Speed", "Fast")
   wait(1.6s)
   tab.click("Pause")
   wait(1m)
-  expect tab.texts(date) == ["Mon, Jan 11"]
+  expect tab.texts(date) == ["Mon, Mar 8"]
 }
 
 test "Next week goes to the next Monday" {
   tab = open_tab("/")
   tab.click("Next day")
   tab.click("Next week")
-  expect tab.texts(date) == ["Mon, Jan 11"] and tab.is_visible("Week 2 of 13")
+  expect tab.texts(date) == ["Mon, Mar 8"] and tab.is_visible("Week 2 of 13")
 }
 
 test "two tabs show one quarter, and only one of their clocks runs" {
@@ -30,7 +30,7 @@ test "two tabs show one quarter, and only one of their clocks runs" {
   wait(500ms)
   second.click("Run")
   wait(4.2s)
-  expect first.texts(date) == ["Thu, Jan 7"] and second.is_visible("Run")
+  expect first.texts(date) == ["Thu, Mar 4"] and second.is_visible("Run")
   expect first.texts(css("main")) == second.texts(css("main"))
 }
 
@@ -38,7 +38,7 @@ test "a damaged save gives a fresh quarter" {
   tab = open_tab("/")
   tab.store(:local, "quarter", `{"seed": 2, "today": 900, "notes": []}`)
   tab.reload()
-  expect tab.texts(date) == ["Mon, Jan 4"]
+  expect tab.texts(date) == ["Mon, Mar 1"]
   tab.store(:local, "quarter", `{"seed": 2, "today": 9, "notes": []}`)
-  expect tab.texts(date) == ["Fri, Jan 15"]
+  expect tab.texts(date) == ["Fri, Mar 12"]
 }

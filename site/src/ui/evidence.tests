@@ -9,8 +9,8 @@ test "the trail lists papers as they came" {
   idle(edit office, 3)
   expect trail(office.books.orders[0]).map(step => "{step.0}: {step.1}") == [
     "0: Order put on file",
-    "0: INV-1 arrived for the Jan 4 delivery",
-    "3: Receipt for 100 units delivered Jan 4",
+    "0: INV-1 arrived for the Mar 1 delivery",
+    "3: Receipt for 100 units delivered Mar 1",
     "3: INV-1 matched",
   ]
 }

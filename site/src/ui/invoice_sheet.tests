@@ -19,7 +19,7 @@ test "the clock waits while an invoice is open" {
   expect tab.texts(css(".verdict strong")) == ["Needs a call"]
   tab.press("escape")
   wait(2s)
-  expect tab.texts(css(".today strong")) == ["Tue, Jan 5"]
+  expect tab.texts(css(".today strong")) == ["Tue, Mar 2"]
 }
 
 test "paying anyway asks first, and overpays by what was billed above the order" {

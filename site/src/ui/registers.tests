@@ -43,7 +43,7 @@ test "a settled invoice shows the tolerances that it cleared under, not today's"
   tab.click(role(:tab, "Settled"))
   invoice = seen.books.entry(first_place(tab, seen.books)).invoice
   expect tab.texts(css("tbody tr > *"))[2..6]
-    == ["Matched", "Jan 4", "{-invoice.arrived_on}", dollars(invoice.amount())]
+    == ["Matched", "Mar 1", "{-invoice.arrived_on}", dollars(invoice.amount())]
   tab.click("INV-{invoice.number}")
   expect tab.has_text(css(".verdict"), "then in force: 0.3% on price and 0.0% on units")
 }

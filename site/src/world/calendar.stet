@@ -9,7 +9,8 @@ pub const quarter_days = weeks * days_a_week
 // The office has been running for a while when the quarter opens, so it has holds and a history.
 pub const first_day = -25
 
-const opening = time.Date { year: 2027, month: 1, day: 4 }
+// The weeks around this date have no holiday that would close a warehouse.
+const opening = time.Date { year: 2027, month: 3, day: 1 }
 const weekdays = ["Mon", "Tue", "Wed", "Thu", "Fri"]
 const months = ["Jan", "Feb", "Mar", "Apr", "May", "Jun", "Jul", "Aug", "Sep", "Oct", "Nov", "Dec"]
 
@@ -26,6 +27,6 @@ pub fn date(day: Day) -> Text {
 pub fn full_date(day: Day) -> Text { "{weekdays[day.floor_mod(days_a_week)]}, {date(day)}" }
 
 expect [-1, 0, 4, 5, 64].map(day => full_date(day))
-  == ["Fri, Jan 1", "Mon, Jan 4", "Fri, Jan 8", "Mon, Jan 11", "Fri, Apr 2"]
+  == ["Fri, Feb 26", "Mon, Mar 1", "Fri, Mar 5", "Mon, Mar 8", "Fri, May 28"]
 
 expect [-1, 0, 4, 5, 64].map(day => week_of(day)) == [0, 1, 1, 2, 13]
