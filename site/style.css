@@ -38,6 +38,8 @@ main { display: grid; grid-template-columns: minmax(0, 1fr); gap: 1rem; padding:
 }
 
 .panel {
+  /* The tables take their color from this. */
+  --background: var(--card);
   display: flex;
   flex-direction: column;
   gap: 0.8rem;
@@ -49,6 +51,6 @@ main { display: grid; grid-template-columns: minmax(0, 1fr); gap: 1rem; padding:
 }
 .panel h2 { margin: 0; font: 700 1.25rem var(--font-heading); }
 .panel p { margin: 0; }
-.panel hgroup p { font-size: 0.85rem; }
+.panel hgroup p { max-width: none; font-size: 0.85rem; }
 
 .legend { display: flex; flex-wrap: wrap; gap: 0.2rem 1.2rem; color: var(--muted-foreground); font-size: 0.8rem; }

@@ -42,3 +42,29 @@ test "a damaged save gives a fresh quarter" {
   tab.store(:local, "quarter", `{"seed": 2, "today": 9, "notes": []}`)
   expect tab.texts(date) == ["Fri, Mar 12"]
 }
+
+test "the office goes on when the browser can't save, and catches up when it can" {
+  tab = open_tab("/")
+  tab.set_storage_full(true)
+  tab.type("Price above the order", "20")
+  tab.click("Apply")
+  tab.click("Next day")
+  expect tab.texts(date) == ["Tue, Mar 2"]
+  tab.set_storage_full(false)
+  tab.click("Next day")
+  shown = tab.texts(css("main"))
+  tab.reload()
+  expect tab.texts(css("main")) == shown
+}
+
+test "the page fits a phone" {
+  set_time_limit(120s)
+  tab = open_tab("/")
+  tab.resize(360, 740)
+  expect not tab.overflows_horizontally(css("html"))
+}
+
+test "random use doesn't break the page" {
+  set_time_limit(180s)
+  open_tab("/").run_random_steps(60)
+}

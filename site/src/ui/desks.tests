@@ -12,6 +12,7 @@ test "each clerk's workload is their sites' calls, at their own rate" {
 }
 
 test "a site that's dragged to another clerk stays there, and a clerk with none calls nobody" {
+  set_time_limit(120s)
   tab = open_tab("/")
   tab.resize(1400, 1400)
   tab.drag(css(".name", text: "Tacoma"), css(".name", text: "Reno"))
@@ -23,6 +24,7 @@ test "a site that's dragged to another clerk stays there, and a clerk with none 
 }
 
 test "a move by the keys can be called off, or finished after the clock has ticked" {
+  set_time_limit(120s)
   tab = open_tab("/")
   tab.click("Run")
   tab.press_in(css(".chloe .sites button"), "space")

@@ -23,7 +23,7 @@ pub fn odds(forecast: Forecast, learned: Lag) -> Text {
   came = learned.came_after(forecast.waited)
   history =
     "Lately, {came} of {came + learned.count(:lost)} still missing by now came without a call"
-  "{history}, so the console gives it {forecast.chance}%, probably by {calendar.date(expected_on)}."
+  "{history}, so the console gives it a cautious {forecast.chance}%, probably by {calendar.date(expected_on)}."
 }
 
 pub fn settlement(settled: Settlement) -> Text {

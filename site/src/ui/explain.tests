@@ -11,5 +11,5 @@ test "the odds give the history behind them" {
   for days in [1, 3, 3] { learned.learn(:took(days)) }
   learned.learn(:lost)
   expect odds(Forecast { waited: 1, chance: 50, expected_on: 3 }, learned)
-    == "Lately, 2 of 3 still missing by now came without a call, so the console gives it 50%, probably by Mar 4."
+    == "Lately, 2 of 3 still missing by now came without a call, so the console gives it a cautious 50%, probably by Mar 4."
 }

@@ -1,3 +1,5 @@
+.panel { justify-content: space-between; }
+
 .lane {
   display: grid;
   grid-template-columns: 8rem minmax(0, 1fr) 10.6rem;
@@ -65,6 +67,6 @@
   .site { flex-direction: row; align-items: baseline; justify-content: start; gap: 0.7rem; }
   .bay-title, .bay:not(:has(.mark)) { display: none; }
   .bay { flex-wrap: wrap; min-height: 0; }
-  .bay::before { content: "No receipt will fix:"; font-size: 0.72rem; line-height: 14px; }
+  .bay::before { content: "Mismatches:"; font-size: 0.72rem; line-height: 14px; }
   .day .mark { width: 11px; height: 11px; }
 }

@@ -13,8 +13,8 @@ pub view Lanes() {
     <hgroup>
       <h2>"Late, or just slow?"</h2>
       <p>
-        "Each mark is a held invoice, and moves right every day. The gray bars are how long each "
-        "site has lately taken to report. Past the dashed line, waiting is unlikely to help."
+        "Each mark is a held invoice. Gray bars show how long a site has lately taken to report. "
+        "Past the dashed line, it's time to call."
       </p>
     </hgroup>
     <div>
@@ -37,7 +37,7 @@ view Axis() {
       for days in 0..last_column { <span>{days}</span> }
       <span>"{last_column}+"</span>
     </div>
-    <span class="bay-title">"No receipt will fix these"</span>
+    <span class="bay-title">"Supplier mismatches"</span>
   </div>
 }
 

@@ -15,7 +15,7 @@ input { width: 100%; }
   border-radius: 8px;
   font-size: 0.85rem;
 }
-.is-draft { border: 1px solid var(--primary); background: var(--selected); }
+.is-draft { border: 1px solid var(--primary); background: var(--muted); }
 ul { margin: 0; padding: 0; }
 li { margin: 0; }
 .patience { padding-top: 0.8rem; border-top: 1px solid var(--border); }
