@@ -1,5 +1,5 @@
 // All the orders, and the tolerances in force. Nothing outside this file can change either.
-import ./order { Order, only_cleared }
+import ./order { Order, only_cleared, only_ruled }
 import ./papers { Day, Entry, Invoice, Receipt, Ruling }
 import ./tolerances { Line, Tolerances }
 
@@ -58,6 +58,17 @@ pub fn Ledger.set_tolerances(edit self, limits: Tolerances, day: Day) {
 }
 
 pub fn Ledger.rule(edit self, place: Place, ruling: Ruling, day: Day) {
+  require 0 <= place.order < @orders.size
+  claim only_ruled(
+    old @orders[place.order].entries,
+    @orders[place.order].entries,
+    place.entry,
+    ruling,
+  )
+  claim every other in 0..@orders.size {
+    other == place.order or @orders[other] == (old @orders)[other]
+  }
+
   @orders[place.order].rule(place.entry, ruling, day)
 }
 

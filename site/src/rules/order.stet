@@ -61,6 +61,17 @@ pub spec fn only_cleared(before: [Entry], after: [Entry], limits: Tolerances) ->
   }
 }
 
+// Just this entry may have changed, and if it was on hold, it's now settled by this ruling.
+pub spec fn only_ruled(before: [Entry], after: [Entry], ruled: Int, ruling: Ruling) -> Bool {
+  after.size == before.size and every at in 0..before.size {
+    if at == ruled and before[at].is_held() {
+      after[at].settlement?.authority == Authority.person(ruling)
+    } else {
+      after[at] == before[at]
+    }
+  }
+}
+
 // Every line is cheap enough, and enough of its units were ordered, received and not yet paid for.
 spec fn Order.should_clear(self, invoice: Invoice, limits: Tolerances) -> Bool {
   @filed_on is not none and every item in 0..@lines.size {
@@ -155,6 +166,7 @@ pub fn Order.check_holds(edit self, limits: Tolerances, day: Day) {
 pub fn Order.rule(edit self, at: Int, ruling: Ruling, day: Day) {
   require 0 <= at < @entries.size
   claim if not old @entries[at].is_held() { identical(self, old self) }
+  claim only_ruled(old @entries, @entries, at, ruling)
 
   if @entries[at].is_held() { @settle(at, :person(ruling), day) }
 }
