@@ -23,13 +23,7 @@ pub fn make_todays(edit office: Office) {
       hold = waiting.first_where(hold => office.clerk_for(hold.site) == clerk) else break
       finding = investigate(edit office, hold)
       office.urgent.retain(place => place != hold.place)
-      office.calls.push(Call {
-        day: office.today,
-        clerk,
-        site: hold.site,
-        place: hold.place,
-        finding,
-      })
+      office.calls.push(Call { day: office.today, clerk, place: hold.place, finding })
     }
   }
 }

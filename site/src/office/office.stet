@@ -14,7 +14,7 @@ pub type Threshold = Int where 1 <= it <= 100
 // What a call turned up. A paper that was `hurried` would have come anyway.
 pub type Finding = hurried | found_lost | corrected(saved: Int) | canceled
 
-pub data Call { day: Day, clerk: Clerk, site: Site, place: Place, finding: Finding }
+pub data Call { day: Day, clerk: Clerk, place: Place, finding: Finding }
 
 pub data Office {
   // Each deal has the same place here as its order has in the ledger.
