@@ -38,8 +38,6 @@ main { display: grid; grid-template-columns: minmax(0, 1fr); gap: 1rem; padding:
 }
 
 .panel {
-  /* The tables take their color from this. */
-  --background: var(--card);
   display: flex;
   flex-direction: column;
   gap: 0.8rem;
@@ -51,6 +49,9 @@ main { display: grid; grid-template-columns: minmax(0, 1fr); gap: 1rem; padding:
 }
 .panel h2 { margin: 0; font: 700 1.25rem var(--font-heading); }
 .panel p { margin: 0; }
+.panel tr:not(:hover) { --row-background: var(--card); }
+.panel thead th { background: var(--card); }
+.panel [role="tabpanel"] .legend { margin-top: 0.7rem; }
 .panel hgroup p { max-width: none; font-size: 0.85rem; }
 
 .legend { display: flex; flex-wrap: wrap; gap: 0.2rem 1.2rem; color: var(--muted-foreground); font-size: 0.8rem; }

@@ -25,7 +25,7 @@
   min-height: 60px;
   padding-block: 5px;
 }
-.day { justify-content: center; }
+.day { justify-content: center; gap: 2px; padding-inline: 2px; }
 .bay { padding-inline: 8px; border-radius: 6px 6px 0 0; }
 .overdue, .bay { background: color-mix(in srgb, var(--call-text) 6%, transparent); }
 .cutoff::before { content: ""; position: absolute; inset: 0 auto 0 -1px; border-left: 2px dashed var(--call-text); }
@@ -51,6 +51,7 @@
   cursor: pointer;
   transition: scale 0.1s;
 }
+.day .mark { width: 12px; height: 12px; }
 .mark.wait { border-radius: 50%; }
 .mark.hollow { background: var(--card); }
 .mark:hover { scale: 1.35; }
@@ -68,5 +69,4 @@
   .bay-title, .bay:not(:has(.mark)) { display: none; }
   .bay { flex-wrap: wrap; min-height: 0; }
   .bay::before { content: "Mismatches:"; font-size: 0.72rem; line-height: 14px; }
-  .day .mark { width: 11px; height: 11px; }
 }

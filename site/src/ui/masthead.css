@@ -34,7 +34,8 @@ progress { display: block; width: 100%; height: 5px; }
 select { width: auto; }
 
 @media (max-width: 700px) {
-  header { position: static; }
+  header { position: relative; }
+  .start-over { position: absolute; top: 0.6rem; right: var(--gutter); }
   .today { max-width: none; }
   .clock { margin: 0; }
 }

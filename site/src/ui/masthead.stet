@@ -54,7 +54,7 @@ view ClockButtons() {
 }
 
 view StartOver() {
-  <menus.Menu class="ghost icon" aria-label="Start over" data-tip="Start over">
+  <menus.Menu class="ghost icon start-over" aria-label="Start over" data-tip="Start over">
     view label() { <Icon name={icons.rotate_ccw}/> }
     <menus.MenuItem on.click={start_over(false)}>"With the same invoices"</menus.MenuItem>
     <menus.MenuItem on.click={start_over(true)}>"With new invoices"</menus.MenuItem>
