@@ -1,4 +1,5 @@
 import test_tabs { css, open_tab }
+import ../office/diary { Diary }
 import ./reading { figures, numbers }
 
 with test_tabs
@@ -40,4 +41,16 @@ test "with no patience every hold needs a call, and that can be taken back" {
   expect figures(tab)[..2] == [before[0] + before[1], 0]
   tab.type("Call once the chance is under", "50")
   expect figures(tab) == before
+}
+
+test "each of the preview's sums is beside its own words" {
+  released = preview.release(Diary {}.replay().office, Tolerances { price: 20, quantity: 30 })
+  tab = open_tab("/")
+  tab.type(price, "20")
+  tab.type("Units with no receipt", "30")
+  expect tab.texts(css(".preview li")) == [
+    "Discounts earned {dollars(released.discounts)}",
+    "Paid above order prices {dollars(released.overpriced)}",
+    "Paid with no receipt {dollars(released.unsupported)}",
+  ]
 }

@@ -1,5 +1,6 @@
 import test_tabs { BrowserTab, css, open_tab, role }
 import ../office/diary { Diary }
+import ../office/holds
 import ./reading { figures, numbers }
 
 with test_tabs
@@ -46,4 +47,36 @@ test "a settled invoice shows the tolerances that it cleared under, not today's"
     == ["Matched", "Mar 1", "{-invoice.arrived_on}", dollars(invoice.amount())]
   tab.click("INV-{invoice.number}")
   expect tab.has_text(css(".verdict"), "then in force: 0.3% on price and 0.0% on units")
+}
+
+test "a likely hold's row has its forecast" {
+  seen = Diary {}.replay().office
+  tab = open_tab("/")
+  tab.click(role(:tab, "Likely to clear alone"))
+  held = holds.all(seen)
+  for at, number in numbers(tab, "tbody .link") {
+    forecast = held.first_where(hold => hold.number == number)?.forecast else panic("no forecast")
+    expected_on = forecast.expected_on else panic("no day is expected")
+    expect numbers(tab, "tbody tr > :nth-child(5)")[at] == forecast.chance
+    expect tab.texts(css("tbody tr > :nth-child(6)"))[at].ends_with(calendar.date(expected_on))
+  }
+}
+
+test "an invoice that was paid late and dear can be found, with what each fault cost" {
+  seen = Diary {}.replay().office
+  late = holds.all(seen).filter(hold => hold.cause == :price and hold.offer.last_day < 0)[0]
+  deal = seen.deals[late.place.order]
+  var fair = 0
+  for item, line in seen.books.entry(late.place).invoice.lines {
+    fair += line.units * deal.lines[item].price
+  }
+
+  tab = open_tab("/")
+  for label in ["Hold {late.number}", "Pay anyway", "Pay in full", "Close"] { tab.click(label) }
+  tab.click(role(:tab, "Settled"))
+  tab.type(css("input[type=search]"), "{late.number}")
+  test_tabs.wait(1s)
+  missed = late.amount * deal.supplier.discount / 100
+  expect tab.texts(css("tbody tr > *"))[5..]
+    == [dollars(late.amount), dollars(missed), dollars(late.amount - fair)]
 }
