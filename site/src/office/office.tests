@@ -1,4 +1,4 @@
-import ./samples { idle, sample }
+import ./samples { billed_twice, idle, sample }
 
 test "a hold clears on the morning that its receipt comes, and the lag is learned then" {
   var office = Office([sample(3, site: :joliet)], 0)
@@ -21,4 +21,13 @@ test "only late orders teach Purchasing's lag" {
   expect office.books.holds().map(place => place.order) == [1]
   idle(edit office, 4)
   expect office.books.holds().is_empty() and office.lag(:purchasing).outcomes == [:took(4)]
+}
+
+test "putting an order on file doesn't clear a copy" {
+  var office = Office([Deal { ..billed_twice(), filed_on: 1 }], -1)
+  office.books.set_tolerances(Tolerances { price: 10, quantity: 0 }, -1)
+  idle(edit office, 1)
+  expect office.books.holds().map(place => place.entry) == [0, 1, 2]
+  idle(edit office, 1)
+  expect office.books.holds().map(place => place.entry) == [0, 2]
 }

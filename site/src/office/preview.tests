@@ -1,8 +1,19 @@
-import ./samples { sample }
+import ./samples { billed_twice, sample }
 
 test "a preview adds up just the holds that would clear" {
   opened =
     Office([sample(0, price: 1010), sample(0, delivered: 98), sample(0, price: 1030), sample(5)], 0)
   expect release(opened, Tolerances { price: 20, quantity: 20 })
     == Release { count: 2, discounts: 2020 + 2000, overpriced: 1000, unsupported: 2000 }
+}
+
+test "new tolerances don't clear a copy, and their preview doesn't count it" {
+  var opened = Office([billed_twice()], 0)
+  expect opened.books.holds().map(place => place.entry) == [0, 1, 2]
+  limits = Tolerances { price: 10, quantity: 0 }
+  expect release(opened, limits) == Release { count: 1, discounts: 2020, overpriced: 1000 }
+  opened.books.set_tolerances(limits, 0)
+  expect opened.books.holds().map(place => place.entry) == [0, 2]
+  opened.books.set_tolerances(Tolerances { price: 50, quantity: 0 }, 0)
+  expect opened.books.holds().map(place => place.entry) == [2]
 }

@@ -1,3 +1,6 @@
+import ../rules/papers { Authority }
+import ../rules/triage { Cause }
+import ./holds
 import ./samples
 
 fn played(seed: Int, limits: Tolerances) -> Quarter {
@@ -5,6 +8,33 @@ fn played(seed: Int, limits: Tolerances) -> Quarter {
   quarter.decide(:tolerate(limits))
   while not quarter.is_over() { quarter.finish_day() }
   quarter
+}
+
+fn run_until(edit quarter: Quarter, date: Str) {
+  while calendar.date(quarter.office.today) != date {
+    if quarter.is_over() { panic("that date never came") }
+    quarter.finish_day()
+  }
+}
+
+fn place_of(quarter: Quarter, number: Int) -> Place {
+  quarter.office.books.places_where(entry => entry.invoice.number == number)[0]
+}
+
+// This is none unless the invoice is on hold and needs a call.
+fn call_needed_for(quarter: Quarter, number: Int) -> Cause? {
+  holds.all(quarter.office).first_where(hold => hold.number == number and hold.needs_call)?.cause
+}
+
+// When the invoice was settled, on whose authority, and for how many cents.
+fn outcome(quarter: Quarter, number: Int) -> (Text, Authority, Int) {
+  settled = quarter.office.books.entry(place_of(quarter, number)).settlement
+    else panic("the invoice is still on hold")
+  (calendar.date(settled.day), settled.authority, settled.amount())
+}
+
+fn dollars_and_holds(quarter: Quarter) -> (Int, Int) {
+  ((quarter.costs().total() + 50) / 100, quarter.office.books.holds().size)
 }
 
 test "with no changes, the office does just as its yardstick does" {
@@ -41,4 +71,41 @@ test "after any decisions, each site has one clerk" (decisions: List<Decision>) 
   for site in Site.all {
     expect quarter.office.desks.sum(desk => desk.count(other => other == site)) == 1
   }
+}
+
+test "a copy stays on hold when a receipt comes, and the real invoice is paid" {
+  var quarter = Quarter(6)
+  run_until(edit quarter, "Mar 16")
+  expect call_needed_for(quarter, 4378) == :duplicate
+  while not quarter.is_over() { quarter.finish_day() }
+  expect outcome(quarter, 4375) == ("Mar 19", :person(:pay_what_matches), 730_800)
+  expect dollars_and_holds(quarter) == (11_916, 240)
+}
+
+test "a copy that's called about first is canceled that day" {
+  var quarter = Quarter(6)
+  run_until(edit quarter, "Mar 16")
+  quarter.decide(:set_urgent(place_of(quarter, 4378), true))
+  quarter.finish_day()
+  expect outcome(quarter, 4378) == ("Mar 16", :person(:cancel), 0)
+}
+
+test "a copy can be paid anyway" {
+  var quarter = Quarter(6)
+  run_until(edit quarter, "Mar 16")
+  quarter.decide(:pay_anyway(place_of(quarter, 4378)))
+  expect outcome(quarter, 4378) == ("Mar 16", :person(:pay_as_billed), 730_800)
+}
+
+test "a copy is held on arrival, though every receipt on its order is in" {
+  var quarter = Quarter(1)
+  run_until(edit quarter, "Mar 12")
+  expect quarter.office.books.orders[place_of(quarter, 4351).order].receipts.size == 3
+  expect call_needed_for(quarter, 4351) == :duplicate
+  quarter.finish_day()
+  expect outcome(quarter, 4348) == ("Mar 12", :person(:pay_what_matches), 768_400)
+}
+
+test "a new visitor's quarter, with no changes, has a known cost" {
+  expect dollars_and_holds(played(2, office.opening_tolerances)) == (10_507, 236)
 }

@@ -26,6 +26,19 @@ pub fn sample(
   }
 }
 
+// 200 units at $10 come in two deliveries, which are both reported on day 0. Three invoices come
+// that day: one for the first delivery at $10.50, one for the second at $10.10, and a copy of that.
+pub fn billed_twice() -> Deal {
+  Deal {
+    ..sample(0),
+    lines: [Line { units: 200, price: 1000 }],
+    deliveries: [-2, -1].map(day => Delivery { day, units: [100], reported_on: 0 }),
+    invoices: [(1, -2, 1050), (2, -1, 1010), (3, -1, 1010)].map(((number, delivered_on, price)) => {
+      Invoice { number, arrived_on: 0, delivered_on, lines: [Line { units: 100, price }] }
+    }),
+  }
+}
+
 // It's day 0, and every site has been seen to take 2, 2 and 4 days.
 pub fn seasoned(all: List<Deal>) -> Office {
   var opened = Office(all, 0)
