@@ -29,6 +29,25 @@ pub type Order {
       paid <= @lines[item].units and paid <= @receipts.sum(receipt => receipt.units_of(item))
     }
   }
+  // An invoice that's billed twice never clears automatically, and unless it's paid anyway, no unit
+  // is paid for on it. So it takes no received units either.
+  claim every at, entry in @entries {
+    if is_copy(@entries, at) { is_unpaid_or_paid_anyway(entry) }
+  }
+
+// An invoice that was filed earlier, held or settled, bills for the same delivery. This is worded
+// apart from `is_duplicate`, so as to check it.
+pub spec fn is_copy(entries: [Entry], at: Int) -> Bool {
+  any earlier in 0..at {
+    entries[earlier].invoice.delivered_on == entries[at].invoice.delivered_on
+  }
+}
+
+spec fn is_unpaid_or_paid_anyway(entry: Entry) -> Bool {
+  settled = entry.settlement else return true
+  :person(ruling) = settled.authority else return false
+  ruling == :pay_as_billed or every paid in settled.payments { paid.line.units == 0 }
+}
 
 spec fn took_a_risk(entry: Entry) -> Bool {
   settled = entry.settlement else return false

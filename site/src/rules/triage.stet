@@ -1,5 +1,5 @@
 // Why an invoice is on hold, going only by the papers that the office has.
-import ./order { Order }
+import ./order { Order, is_copy }
 import ./papers { Day }
 import ./tolerances { Tolerances }
 
@@ -14,6 +14,7 @@ pub table Cause | label: Str          | is_waiting: Bool {
 
 // A fault that no paper could mend is named ahead of a missing receipt, since waiting is no use.
 pub fn cause_of(order: Order, at: Int, limits: Tolerances) -> Cause {
+  claim (result == :duplicate) == is_copy(order.entries, at)
   claim if result == :no_receipt {
     every item, billed in order.entries[at].invoice.lines {
       limits.allows_price(billed, order.lines[item].price)
