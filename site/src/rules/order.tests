@@ -12,9 +12,9 @@ fn hardware() -> Order {
   order
 }
 
-fn invoice(bolts: Units, nuts: Units, nut_price: Units = 500) -> Invoice {
+fn invoice(bolts: Units, nuts: Units, nut_price: Units = 500, delivered_on: Day = 0) -> Invoice {
   lines: List<Line> = [Line { units: bolts, price: 1000 }, Line { units: nuts, price: nut_price }]
-  Invoice { number: 1, arrived_on: 1, delivered_on: 0, lines }
+  Invoice { number: 1, arrived_on: 1, delivered_on, lines }
 }
 
 fn receipt(bolts: Units, nuts: Units) -> Receipt {
@@ -36,7 +36,7 @@ test "an invoice waits until partial deliveries cover every line" {
 test "two invoices can't share a receipt, and the older gets it" {
   var order = hardware()
   order.bill(invoice(50, 20), loose)
-  order.bill(invoice(50, 20), loose)
+  order.bill(invoice(50, 20, delivered_on: 1), loose)
   order.receive(receipt(50, 20), loose)
   expect held(order) == [false, true]
 }
@@ -44,7 +44,7 @@ test "two invoices can't share a receipt, and the older gets it" {
 test "one dear line holds its whole invoice, but not the next" {
   var order = hardware()
   order.bill(invoice(50, 20, nut_price: 511), loose)
-  order.bill(invoice(50, 20, nut_price: 510), loose)
+  order.bill(invoice(50, 20, nut_price: 510, delivered_on: 1), loose)
   order.receive(receipt(100, 40), loose)
   expect held(order) == [true, false]
 }
@@ -60,7 +60,7 @@ test "a late receipt goes to the invoice that was paid ahead of it" {
   var order = hardware()
   order.bill(invoice(50, 20), exact)
   order.rule(0, :pay_as_billed, 2)
-  order.bill(invoice(50, 20), exact)
+  order.bill(invoice(50, 20, delivered_on: 1), exact)
   order.receive(receipt(50, 20), exact)
   expect held(order) == [false, true]
 }
