@@ -53,7 +53,7 @@ pub fn assess(office: Office, place: Place) -> Hold {
 pub fn offer_on(office: Office, place: Place) -> Offer {
   supplier = office.deals[place.order].supplier
   invoice = office.books.entry(place).invoice
-  is_owed = not triage.is_duplicate(office.books.orders[place.order], place.entry)
+  is_owed = not office.books.orders[place.order].is_duplicate(place.entry)
   cents = if is_owed { invoice.amount() * supplier.discount / 100 } else { 0 }
   Offer { cents, last_day: invoice.arrived_on + supplier.days }
 }

@@ -103,10 +103,10 @@ spec fn Order.should_clear(self, invoice: Invoice, limits: Tolerances) -> Bool {
   }
 }
 
-// No invoice is on hold that these tolerances would pass.
+// No invoice is on hold that these tolerances would pass, unless it's billed twice.
 pub spec fn Order.is_checked(self, limits: Tolerances) -> Bool {
-  every entry in @entries {
-    not (entry.is_held() and @should_clear(entry.invoice, limits))
+  every at, entry in @entries {
+    is_copy(@entries, at) or not (entry.is_held() and @should_clear(entry.invoice, limits))
   }
 }
 
@@ -120,6 +120,13 @@ pub fn Order.paid(self, item: Int) -> Int { @entries.sum(entry => entry.paid_uni
 // their receipt take it when it comes, so it can't support another invoice too.
 pub fn Order.free(self, item: Int) -> Units {
   max(0, min(@lines[item].units, @received(item)) - @paid(item))
+}
+
+pub fn Order.is_duplicate(self, at: Int) -> Bool {
+  claim result == is_copy(@entries, at)
+
+  delivered_on = @entries[at].invoice.delivered_on
+  @entries[..at].any(earlier => earlier.invoice.delivered_on == delivered_on)
 }
 
 pub fn Order.matches(self, invoice: Invoice, limits: Tolerances) -> Bool {
@@ -172,10 +179,11 @@ pub fn Order.check_holds(edit self, limits: Tolerances, day: Day) {
     invariant @lines == old @lines and @receipts == old @receipts
     invariant only_cleared(old @entries, @entries, limits)
     invariant every done in 0..at {
-      not (@entries[done].is_held() and @should_clear(@entries[done].invoice, limits))
+      is_copy(@entries, done)
+        or not (@entries[done].is_held() and @should_clear(@entries[done].invoice, limits))
     }
 
-    if @entries[at].is_held() and @matches(@entries[at].invoice, limits) {
+    if @entries[at].is_held() and not @is_duplicate(at) and @matches(@entries[at].invoice, limits) {
       @settle(at, :automatic(limits), day)
     }
   }
@@ -192,25 +200,32 @@ pub fn Order.rule(edit self, at: Int, ruling: Ruling, day: Day) {
 
 fn Order.settle(edit self, at: Int, authority: Authority, day: Day) {
   proved require 0 <= at < @entries.size and @entries[at].is_held()
-  proved require if authority is :automatic(limits) { @should_clear(@entries[at].invoice, limits) }
+  proved require if authority is :automatic(limits) {
+    not is_copy(@entries, at) and @should_clear(@entries[at].invoice, limits)
+  }
+
   claim every item in 0..@lines.size {
     @entries.sum(entry => entry.paid_units(item))
       >= (old @entries).sum(entry => entry.paid_units(item))
   }
 
-  billed = @entries[at].invoice.lines
-  payments = List.filled_by(@lines.size, item => @payment(item, billed[item], authority))
+  payments = List.filled_by(@lines.size, item => @payment(at, item, authority))
   @entries[at].settlement = Settlement { day, authority, payments }
 }
 
-fn Order.payment(self, item: Int, billed: Line, authority: Authority) -> Payment {
+fn Order.payment(self, at: Int, item: Int, authority: Authority) -> Payment {
+  billed = @entries[at].invoice.lines[item]
   supported = min(billed.units, @free(item))
   match authority {
     :automatic(_) | :person(:pay_as_billed) => Payment { line: billed, supported }
-    :person(:pay_what_matches) => {
+    :person(:pay_what_matches) if not @is_duplicate(at) => {
       price = min(billed.price, @lines[item].price)
       Payment { line: Line { units: supported, price }, supported }
     }
-    :person(:cancel) => Payment { line: Line { ..billed, units: 0 }, supported: 0 }
+    // Nothing on a duplicate matches, so correcting one pays no more than canceling it.
+    :person(:pay_what_matches | :cancel) => Payment {
+      line: Line { ..billed, units: 0 },
+      supported: 0,
+    }
   }
 }

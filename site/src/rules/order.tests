@@ -90,3 +90,25 @@ test "an invoice that comes before its order waits for it" {
   order.put_on_file(loose, 6)
   expect order.entries[0].settlement?.day == 6
 }
+
+test "a copy leaves its units to the next invoice, whatever became of the one that it copies" {
+  ruling: Ruling? = each(none, some(:cancel), some(:pay_what_matches), some(:pay_as_billed))
+  var order = hardware()
+  order.bill(invoice(50, 20, nut_price: 600), loose)
+  if ruling is some(chosen) { order.rule(0, chosen, 1) }
+  order.bill(invoice(50, 20), loose)
+  order.bill(invoice(50, 20, delivered_on: 1), loose)
+  order.receive(receipt(100, 40), loose)
+  expect held(order) == [ruling is none, true, false]
+}
+
+test "a copy is paid nothing if it's corrected, and uses up units if it's paid anyway" {
+  (ruling, cents, bolts_left) =
+    each((Ruling.pay_what_matches, 0, 50), (Ruling.pay_as_billed, 60_000, 0))
+  var order = hardware()
+  order.receive(receipt(100, 40), exact)
+  order.bill(invoice(50, 20), exact)
+  order.bill(invoice(50, 20), exact)
+  order.rule(1, ruling, 4)
+  expect order.entries[1].settlement?.amount() == cents and order.free(0) == bolts_left
+}

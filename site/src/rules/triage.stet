@@ -21,7 +21,7 @@ pub fn cause_of(order: Order, at: Int, limits: Tolerances) -> Cause {
     }
   }
 
-  if is_duplicate(order, at) { return :duplicate }
+  if order.is_duplicate(at) { return :duplicate }
   if order.filed_on is none { return :no_order }
 
   for item, billed in order.entries[at].invoice.lines {
@@ -32,11 +32,6 @@ pub fn cause_of(order: Order, at: Int, limits: Tolerances) -> Cause {
   }
 
   if unreported_delivery(order, at) is none { :short } else { :no_receipt }
-}
-
-pub fn is_duplicate(order: Order, at: Int) -> Bool {
-  delivered_on = order.entries[at].invoice.delivered_on
-  order.entries[..at].any(earlier => earlier.invoice.delivered_on == delivered_on)
 }
 
 // The day of the earliest delivery whose receipt this invoice needs. That may be another invoice's
