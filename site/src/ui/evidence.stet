@@ -32,7 +32,7 @@ view LineMatch(place: Place, papers: Order, item: Int) {
   entry = papers.entries[place.entry]
   agreed = papers.lines[item]
   billed = entry.invoice.lines[item]
-  supported = if entry.is_held() {
+  supported = if entry.is_held() and not papers.is_duplicate(place.entry) {
     min(billed.units, papers.free(item))
   } else {
     entry.supported_units(item)

@@ -33,3 +33,14 @@ test "units that paid an earlier invoice aren't shown as matching a later one" w
     == "0 of {billed} have a received unit to match. Other invoices have paid for {first} (hatched)."
   expect tab.count(css(".line")) == papers.lines.size and tab.count(css(".price.fault")) == 0
 }
+
+test "a copy isn't shown as matching the units that the real invoice is waiting for"
+    with test_tabs {
+  (number, supported) = each((4378, 0), (4375, 420))
+  tab = open_tab("/")
+  tab.store(:local, "quarter", `{"seed": 6, "today": 11, "notes": []}`)
+  tab.click("Hold {number}")
+  expect tab.texts(css(".support")) == [
+    "{supported} of 420 have a received unit to match. Other invoices have paid for 840 (hatched).",
+  ]
+}
