@@ -64,3 +64,18 @@ test "Call first gets a waiting hold its call, unless it's pressed again" {
   tab.click("Next day")
   expect tab.has_text(css(".calls"), "INV-{hold.number}") == (presses == 1)
 }
+
+test "a saved quarter's loose tolerances leave a copy on hold, until it's paid anyway" {
+  tab = open_tab("/")
+  loosen = `{"day": 11, "decision": {"tolerate": {"price": 50, "quantity": 50}}}`
+  tab.store(:local, "quarter", `{"seed": 6, "today": 11, "notes": [` + loosen + "]}")
+  tab.reload()
+  expect tab.texts(css(".reading strong")) == ["5.0%", "5.0%", "50%"]
+  expect tab.attribute("Hold 4378", "data-tip") == "INV-4378 · $7,308 · Billed twice"
+  tab.click("Hold 4378")
+  expect tab.texts(css(".verdict strong")) == ["Needs a call"]
+  tab.click("Pay anyway")
+  tab.click("Pay in full")
+  expect tab.texts(css(".verdict strong")) == ["Paid anyway"]
+  expect tab.texts(css(".verdict p"))[0] == "$7,308.00 was paid on Mar 16, on your say-so."
+}
