@@ -1,5 +1,5 @@
 // Which holds the clerks chase, and what comes of a call.
-import ../rules/ledger { Place }
+import ../rules/ledger { Ledger, Place }
 import ../world/cast { Clerk }
 import ./holds { Hold }
 import ./office { Call, Finding, Office }
@@ -17,6 +17,9 @@ pub fn queue(office: Office, held: [Hold]) -> List<Hold> {
 
 // The queue is worked out again for each call, since one call can clear several holds.
 pub fn make_todays(edit office: Office) {
+  // Paying anyway is for the team leader alone.
+  claim before Ledger.rule(ruling: chosen) { chosen != :pay_as_billed }
+
   for clerk in Clerk.all {
     for _ in 0..clerk.calls_a_day {
       waiting = queue(office, holds.all(office))

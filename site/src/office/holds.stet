@@ -1,6 +1,7 @@
 // Separates the holds that are likely to clear alone from those that need a call.
 import ../rules/lag { Percent }
 import ../rules/ledger { Place }
+import ../rules/order { is_copy }
 import ../rules/papers { Day }
 import ../rules/triage { Cause }
 import ../world/cast { Site }
@@ -32,6 +33,8 @@ pub fn assess(office: Office, place: Place) -> Hold {
   // No hold is left to wait unless it's waiting for a paper, which is likely enough to come.
   claim result.needs_call or result.cause.is_waiting
   claim result.needs_call == not (result.forecast is some(seen) and seen.chance >= office.threshold)
+  claim (result.cause == :duplicate)
+    == is_copy(office.books.orders[place.order].entries, place.entry)
 
   invoice = office.books.entry(place).invoice
   cause = triage.cause_of(office.books.orders[place.order], place.entry, office.books.tolerances)
