@@ -9,15 +9,31 @@ pub data Place { order: Int, entry: Int }
 pub type Ledger { pub readonly tolerances: Tolerances, pub readonly orders: List<Order> = [] }
   // No invoice is ever left on hold that the receipts so far and today's tolerances would clear.
   claim every order in @orders { order.is_checked(@tolerances) }
+  // The tolerances have just one way in, and so has each kind of paper.
+  claim every method except [set_tolerances] { @tolerances == old @tolerances }
+  claim every method except [add_order] { @orders.size == old @orders.size }
+  claim every method {
+    every id, was in old @orders { @orders[id].lines == was.lines }
+  }
+  claim every method except [put_on_file] {
+    every id, was in old @orders { @orders[id].filed_on == was.filed_on }
+  }
+  claim every method except [receive] {
+    every id, was in old @orders { @orders[id].receipts == was.receipts }
+  }
 
 pub fn Ledger.new(limits: Tolerances) -> Ledger { Ledger { tolerances: limits } }
 
-pub fn Ledger.add_order(edit self, take lines: List<Line>) { @orders.push(Order(lines)) }
+pub fn Ledger.add_order(edit self, take lines: List<Line>) {
+  claim @orders == old @orders + [Order(lines)]
+
+  @orders.push(Order(lines))
+}
 
 pub fn Ledger.put_on_file(edit self, id: Int, day: Day) {
   require 0 <= id < @orders.size
-  claim @tolerances == old @tolerances
-  claim only_cleared(old @orders[id].entries, @orders[id].entries, @tolerances)
+  claim @orders[id].filed_on == some((old @orders[id].filed_on) else day)
+  claim only_cleared(old @orders[id].entries, @orders[id].entries, @tolerances, day)
   claim every other in 0..@orders.size { other == id or @orders[other] == (old @orders)[other] }
 
   @orders[id].put_on_file(@tolerances, day)
@@ -25,11 +41,11 @@ pub fn Ledger.put_on_file(edit self, id: Int, day: Day) {
 
 pub fn Ledger.bill(edit self, id: Int, take invoice: Invoice) {
   require 0 <= id < @orders.size
-  claim @tolerances == old @tolerances
   claim only_cleared(
     old @orders[id].entries + [Entry { invoice }],
     @orders[id].entries,
     @tolerances,
+    invoice.arrived_on,
   )
   claim every other in 0..@orders.size { other == id or @orders[other] == (old @orders)[other] }
 
@@ -38,9 +54,8 @@ pub fn Ledger.bill(edit self, id: Int, take invoice: Invoice) {
 
 pub fn Ledger.receive(edit self, id: Int, take receipt: Receipt) {
   require 0 <= id < @orders.size
-  claim @tolerances == old @tolerances
   claim @orders[id].receipts == old @orders[id].receipts + [receipt]
-  claim only_cleared(old @orders[id].entries, @orders[id].entries, @tolerances)
+  claim only_cleared(old @orders[id].entries, @orders[id].entries, @tolerances, receipt.reported_on)
   claim every other in 0..@orders.size { other == id or @orders[other] == (old @orders)[other] }
 
   @orders[id].receive(receipt, @tolerances)
@@ -48,9 +63,9 @@ pub fn Ledger.receive(edit self, id: Int, take receipt: Receipt) {
 
 // New tolerances apply to the holds at once. What's already settled stays as it is.
 pub fn Ledger.set_tolerances(edit self, limits: Tolerances, day: Day) {
-  claim @tolerances == limits and @orders.size == old @orders.size
+  claim @tolerances == limits
   claim every id in 0..@orders.size {
-    only_cleared((old @orders)[id].entries, @orders[id].entries, limits)
+    only_cleared((old @orders)[id].entries, @orders[id].entries, limits, day)
   }
 
   @tolerances = limits
@@ -64,6 +79,7 @@ pub fn Ledger.rule(edit self, place: Place, ruling: Ruling, day: Day) {
     @orders[place.order].entries,
     place.entry,
     ruling,
+    day,
   )
   claim every other in 0..@orders.size {
     other == place.order or @orders[other] == (old @orders)[other]

@@ -49,3 +49,24 @@ test "a place that doesn't exist isn't on hold" {
   expect not books.is_held(Place { order: 2, entry: 0 })
   expect not books.is_held(Place { order: 0, entry: -1 })
 }
+
+test "an invoice that matches on arrival is settled that day, and not when its receipt came" {
+  var books = Ledger(loose)
+  books.add_order([Line { units: 10, price: 1000 }])
+  books.put_on_file(0, 0)
+  books.receive(0, full_receipt)
+  books.bill(0, Invoice { ..dear_invoice, arrived_on: 7 })
+  expect books.entry(Place { order: 0, entry: 0 }).settlement?.day == 7
+}
+
+test "a ruling is dated the day that it's made, and files no paper" {
+  var books = two_holds(exact)
+  books.receive(0, full_receipt)
+  books.rule(
+    Place { order: 0, entry: 0 },
+    each(Ruling.pay_as_billed, :pay_what_matches, :cancel),
+    9,
+  )
+  expect books.entry(Place { order: 0, entry: 0 }).settlement?.day == 9
+  expect books.orders[0].receipts == [full_receipt] and books.orders[0].filed_on == 0
+}

@@ -34,6 +34,10 @@ pub type Order {
   claim every at, entry in @entries {
     if is_copy(@entries, at) { is_unpaid_or_paid_anyway(entry) }
   }
+  // Each kind of paper has just one way in.
+  claim every method { @lines == old @lines }
+  claim every method except [put_on_file] { @filed_on == old @filed_on }
+  claim every method except [receive] { @receipts == old @receipts }
 
 // An invoice that was filed earlier, held or settled, bills for the same delivery. This is worded
 // apart from `is_duplicate`, so as to check it.
@@ -70,21 +74,28 @@ spec fn is_justified(entry: Entry, ordered: [Line]) -> Bool {
   }
 }
 
-// Each entry is as it was, or was on hold and has cleared automatically under these tolerances.
-pub spec fn only_cleared(before: [Entry], after: [Entry], limits: Tolerances) -> Bool {
+// Each entry is as it was, or was on hold and cleared on this day under these tolerances.
+pub spec fn only_cleared(before: [Entry], after: [Entry], limits: Tolerances, day: Day) -> Bool {
   after.size == before.size and every at in 0..before.size {
     after[at] == before[at]
       or (before[at].is_held()
         and after[at].invoice == before[at].invoice
-        and after[at].settlement?.authority == Authority.automatic(limits))
+        and after[at].was_settled(Authority.automatic(limits), day))
   }
 }
 
-// Just this entry may have changed, and if it was on hold, it's now settled by this ruling.
-pub spec fn only_ruled(before: [Entry], after: [Entry], ruled: Int, ruling: Ruling) -> Bool {
+// Just this entry may have changed, and if it was on hold, this ruling settled it on this day.
+pub spec fn only_ruled(
+  before: [Entry],
+  after: [Entry],
+  ruled: Int,
+  ruling: Ruling,
+  day: Day,
+) -> Bool {
   after.size == before.size and every at in 0..before.size {
     if at == ruled and before[at].is_held() {
-      after[at].settlement?.authority == Authority.person(ruling)
+      after[at].invoice == before[at].invoice
+        and after[at].was_settled(Authority.person(ruling), day)
     } else {
       after[at] == before[at]
     }
@@ -140,8 +151,9 @@ pub fn Order.matches(self, invoice: Invoice, limits: Tolerances) -> Bool {
 }
 
 pub fn Order.put_on_file(edit self, limits: Tolerances, day: Day) {
+  claim @filed_on == some((old @filed_on) else day)
   claim @is_checked(limits)
-  claim only_cleared(old @entries, @entries, limits)
+  claim only_cleared(old @entries, @entries, limits, day)
 
   @filed_on = @filed_on else day
   @check_holds(limits, day)
@@ -150,7 +162,7 @@ pub fn Order.put_on_file(edit self, limits: Tolerances, day: Day) {
 pub fn Order.bill(edit self, take invoice: Invoice, limits: Tolerances) {
   require invoice.lines.size == @lines.size
   claim @is_checked(limits)
-  claim only_cleared(old @entries + [Entry { invoice }], @entries, limits)
+  claim only_cleared(old @entries + [Entry { invoice }], @entries, limits, invoice.arrived_on)
 
   day = invoice.arrived_on
   @entries.push(Entry { invoice })
@@ -161,7 +173,7 @@ pub fn Order.bill(edit self, take invoice: Invoice, limits: Tolerances) {
 pub fn Order.receive(edit self, take receipt: Receipt, limits: Tolerances) {
   claim @receipts == old @receipts + [receipt]
   claim @is_checked(limits)
-  claim only_cleared(old @entries, @entries, limits)
+  claim only_cleared(old @entries, @entries, limits, receipt.reported_on)
 
   day = receipt.reported_on
   @receipts.push(receipt)
@@ -171,13 +183,12 @@ pub fn Order.receive(edit self, take receipt: Receipt, limits: Tolerances) {
 // Clears the holds that match, oldest first. Once through is enough, since clearing one only ever
 // leaves fewer units for the others.
 pub fn Order.check_holds(edit self, limits: Tolerances, day: Day) {
-  claim @lines == old @lines and @receipts == old @receipts
   claim @is_checked(limits)
-  claim only_cleared(old @entries, @entries, limits)
+  claim only_cleared(old @entries, @entries, limits, day)
 
   for at in 0..@entries.size {
-    invariant @lines == old @lines and @receipts == old @receipts
-    invariant only_cleared(old @entries, @entries, limits)
+    invariant @lines == old @lines and @receipts == old @receipts and @filed_on == old @filed_on
+    invariant only_cleared(old @entries, @entries, limits, day)
     invariant every done in 0..at {
       is_copy(@entries, done)
         or not (@entries[done].is_held() and @should_clear(@entries[done].invoice, limits))
@@ -193,7 +204,7 @@ pub fn Order.check_holds(edit self, limits: Tolerances, day: Day) {
 pub fn Order.rule(edit self, at: Int, ruling: Ruling, day: Day) {
   require 0 <= at < @entries.size
   claim if not old @entries[at].is_held() { identical(self, old self) }
-  claim only_ruled(old @entries, @entries, at, ruling)
+  claim only_ruled(old @entries, @entries, at, ruling, day)
 
   if @entries[at].is_held() { @settle(at, :person(ruling), day) }
 }

@@ -32,6 +32,10 @@ pub data Entry { invoice: Invoice, settlement: Settlement? = none }
 
 pub fn Entry.is_held(self) -> Bool { @settlement is none }
 
+pub spec fn Entry.was_settled(self, authority: Authority, day: Day) -> Bool {
+  @settlement is some(settled) and settled.authority == authority and settled.day == day
+}
+
 pub fn Entry.paid_units(self, item: Int) -> Units {
   settled = @settlement else return 0
   settled.payments.get(item)?.line.units else 0
