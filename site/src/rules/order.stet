@@ -34,6 +34,11 @@ pub type Order {
   claim every at, entry in @entries {
     if is_copy(@entries, at) { is_unpaid_or_paid_anyway(entry) }
   }
+  // Paying anyway pays just what was billed, and a cancellation pays nothing. A correction pays
+  // only for received units, at the lower of the billed price and the order's.
+  claim every entry in @entries { follows_its_ruling(entry, @lines) }
+  // The harm: however it's settled, no line is paid more than the supplier asked for.
+  claim every entry in @entries { is_within_its_bill(entry) }
   // Each kind of paper has just one way in.
   claim every method { @lines == old @lines }
   claim every method except [put_on_file] { @filed_on == old @filed_on }
@@ -74,6 +79,29 @@ spec fn is_justified(entry: Entry, ordered: [Line]) -> Bool {
   }
 }
 
+spec fn follows_its_ruling(entry: Entry, ordered: [Line]) -> Bool {
+  settled = entry.settlement else return true
+  :person(ruling) = settled.authority else return true
+  settled.payments.size == ordered.size and every item, paid in settled.payments {
+    entry.invoice.lines.get(item) is some(billed) and match ruling {
+      :pay_as_billed => paid.line == billed
+      :cancel => paid.line.units == 0
+      :pay_what_matches => paid.line.units == 0
+        or (paid.supported == paid.line.units
+          and paid.line.price == min(billed.price, ordered[item].price))
+    }
+  }
+}
+
+spec fn is_within_its_bill(entry: Entry) -> Bool {
+  settled = entry.settlement else return true
+  every item, paid in settled.payments {
+    entry.invoice.lines.get(item) is some(billed)
+      and paid.line.units <= billed.units
+      and paid.line.price <= billed.price
+  }
+}
+
 // Each entry is as it was, or was on hold and cleared on this day under these tolerances.
 pub spec fn only_cleared(before: [Entry], after: [Entry], limits: Tolerances, day: Day) -> Bool {
   after.size == before.size and every at in 0..before.size {
@@ -102,14 +130,21 @@ pub spec fn only_ruled(
   }
 }
 
+// The units that were ordered and received, and not yet paid for. This is worded apart from `free`,
+// so as to check it.
+spec fn Order.unpaid(self, item: Int) -> Int {
+  require 0 <= item < @lines.size
+
+  received = @receipts.sum(receipt => receipt.units_of(item))
+  paid = @entries.sum(entry => entry.paid_units(item))
+  max(0, min(@lines[item].units, received) - paid)
+}
+
 // Every line is cheap enough, and enough of its units were ordered, received and not yet paid for.
 spec fn Order.should_clear(self, invoice: Invoice, limits: Tolerances) -> Bool {
   @filed_on is not none and every item in 0..@lines.size {
     billed = invoice.lines[item]
-    received = @receipts.sum(receipt => receipt.units_of(item))
-    paid = @entries.sum(entry => entry.paid_units(item))
-    unpaid = max(0, min(@lines[item].units, received) - paid)
-    unpaid * 1000 >= billed.units * (1000 - limits.quantity)
+    @unpaid(item) * 1000 >= billed.units * (1000 - limits.quantity)
       and (billed.units == 0 or billed.price * 1000 <= @lines[item].price * (1000 + limits.price))
   }
 }
@@ -205,6 +240,16 @@ pub fn Order.rule(edit self, at: Int, ruling: Ruling, day: Day) {
   require 0 <= at < @entries.size
   claim if not old @entries[at].is_held() { identical(self, old self) }
   claim only_ruled(old @entries, @entries, at, ruling, day)
+
+  // A supplier isn't paid short. Unless the invoice is canceled, or is a copy that's corrected,
+  // each billed unit is matched and paid for if there's a received one left for it.
+  claim if old @entries[at].is_held()
+      and (ruling == :pay_as_billed
+        or (ruling == :pay_what_matches and not is_copy(@entries, at))) {
+    every item, billed in @entries[at].invoice.lines {
+      @entries[at].supported_units(item) == min(billed.units, (old self).unpaid(item))
+    }
+  }
 
   if @entries[at].is_held() { @settle(at, :person(ruling), day) }
 }

@@ -112,3 +112,11 @@ test "a copy is paid nothing if it's corrected, and uses up units if it's paid a
   order.rule(1, ruling, 4)
   expect order.entries[1].settlement?.amount() == cents and order.free(0) == bolts_left
 }
+
+test "a correction doesn't raise a price that was below the order's" {
+  var order = hardware()
+  order.receive(receipt(90, 40), exact)
+  order.bill(invoice(100, 40, nut_price: 450), exact)
+  order.rule(0, :pay_what_matches, 4)
+  expect order.entries[0].settlement?.amount() == 90 * 1000 + 40 * 450
+}
