@@ -68,6 +68,12 @@ pub fn Office.open_mail(edit self) {
 
 // A paper that a clerk has already fetched isn't filed again when it comes in the mail.
 pub fn Office.file_order(edit self, id: Int) {
+  claim if old @books.orders[id].filed_on is none {
+    @books.orders[id].filed_on == @today
+  } else {
+    identical(self, old self)
+  }
+
   if @books.orders[id].filed_on is not none { return }
   @books.put_on_file(id, @today)
 
@@ -77,6 +83,16 @@ pub fn Office.file_order(edit self, id: Int) {
 }
 
 pub fn Office.file_receipt(edit self, id: Int, part: Int) {
+  proved require @deals[id].deliveries[part].day <= @today
+  spec filed = (old @deals)[id].deliveries[part]
+  claim if old @books.orders[id].has_receipt(filed.day) {
+    identical(self, old self)
+  } else {
+    @books.orders[id].receipts
+      == old @books.orders[id].receipts
+        + [Receipt { delivered_on: filed.day, reported_on: @today, units: filed.units }]
+  }
+
   delivery = @deals[id].deliveries[part]
   if @has_receipt(id, delivery) { return }
   receipt = Receipt { delivered_on: delivery.day, reported_on: @today, units: delivery.units }
@@ -85,7 +101,7 @@ pub fn Office.file_receipt(edit self, id: Int, part: Int) {
 }
 
 pub fn Office.has_receipt(self, id: Int, delivery: Delivery) -> Bool {
-  @books.orders[id].receipts.any(receipt => receipt.delivered_on == delivery.day)
+  @books.orders[id].has_receipt(delivery.day)
 }
 
 // A site that's hurried says when it would have reported, and that's the lag that is learned.

@@ -16,6 +16,14 @@ test "a receipt that was fetched early isn't counted again" {
   expect office.books.orders[0].received(0) == 100 and office.lag(:reno).outcomes == [:took(3)]
 }
 
+test "an order that was fetched early isn't filed or learned from again" {
+  var office = Office([Deal { ..sample(0), filed_on: 4 }], 0)
+  idle(edit office, 1)
+  office.file_order(0)
+  idle(edit office, 5)
+  expect office.books.orders[0].filed_on == 1 and office.lag(:purchasing).outcomes == [:took(4)]
+}
+
 test "only late orders teach Purchasing's lag" {
   var office = Office([sample(0), Deal { ..sample(0), filed_on: 4 }], 0)
   expect office.books.holds().map(place => place.order) == [1]

@@ -54,6 +54,8 @@ pub fn Ledger.bill(edit self, id: Int, take invoice: Invoice) {
 
 pub fn Ledger.receive(edit self, id: Int, take receipt: Receipt) {
   require 0 <= id < @orders.size
+  proved require receipt.delivered_on <= receipt.reported_on
+  proved require not @orders[id].has_receipt(receipt.delivered_on)
   claim @orders[id].receipts == old @orders[id].receipts + [receipt]
   claim only_cleared(old @orders[id].entries, @orders[id].entries, @tolerances, receipt.reported_on)
   claim every other in 0..@orders.size { other == id or @orders[other] == (old @orders)[other] }

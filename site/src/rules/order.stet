@@ -16,6 +16,11 @@ pub type Order {
     @entries.sum(entry => entry.supported_units(item))
       <= @receipts.sum(receipt => receipt.units_of(item))
   }
+  // No delivery has two receipts, or one that was filed before it came.
+  claim every at, receipt in @receipts {
+    every earlier in 0..at { @receipts[earlier].delivered_on != receipt.delivered_on }
+  }
+  claim every receipt in @receipts { receipt.delivered_on <= receipt.reported_on }
   // An invoice clears automatically only when every line is within the tolerances.
   claim every entry in @entries { is_justified(entry, @lines) }
   claim if @filed_on is none {
@@ -168,6 +173,13 @@ pub fn Order.free(self, item: Int) -> Units {
   max(0, min(@lines[item].units, @received(item)) - @paid(item))
 }
 
+// A delivery is known by its day, since an order has at most one a day.
+pub fn Order.has_receipt(self, delivered_on: Day) -> Bool {
+  claim result == any receipt in @receipts { receipt.delivered_on == delivered_on }
+
+  @receipts.any(receipt => receipt.delivered_on == delivered_on)
+}
+
 pub fn Order.is_duplicate(self, at: Int) -> Bool {
   claim result == is_copy(@entries, at)
 
@@ -206,6 +218,7 @@ pub fn Order.bill(edit self, take invoice: Invoice, limits: Tolerances) {
 
 // Each new receipt causes the holds on its order to be checked again.
 pub fn Order.receive(edit self, take receipt: Receipt, limits: Tolerances) {
+  require receipt.delivered_on <= receipt.reported_on and not @has_receipt(receipt.delivered_on)
   claim @receipts == old @receipts + [receipt]
   claim @is_checked(limits)
   claim only_cleared(old @entries, @entries, limits, receipt.reported_on)

@@ -17,8 +17,8 @@ fn invoice(bolts: Units, nuts: Units, nut_price: Units = 500, delivered_on: Day 
   Invoice { number: 1, arrived_on: 1, delivered_on, lines }
 }
 
-fn receipt(bolts: Units, nuts: Units) -> Receipt {
-  Receipt { delivered_on: 0, reported_on: 3, units: [bolts, nuts] }
+fn receipt(bolts: Units, nuts: Units, delivered_on: Day = 0) -> Receipt {
+  Receipt { delivered_on, reported_on: 3, units: [bolts, nuts] }
 }
 
 fn held(order: Order) -> List<Bool> { order.entries.map(entry => entry.is_held()) }
@@ -28,7 +28,7 @@ test "an invoice waits until partial deliveries cover every line" {
   order.bill(invoice(100, 40), exact)
   order.receive(receipt(100, 15), exact)
   expect held(order) == [true]
-  order.receive(receipt(0, 25), exact)
+  order.receive(receipt(0, 25, delivered_on: 1), exact)
   expect order.entries[0].settlement?.day == 3
   expect order.entries[0].settlement?.amount() == 120_000
 }

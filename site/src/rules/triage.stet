@@ -41,8 +41,7 @@ pub fn unreported_delivery(order: Order, at: Int) -> Day? {
   for other, entry in order.entries {
     day = entry.invoice.delivered_on
     was_paid = (entry.settlement?.amount() else 0) > 0
-    is_reported = order.receipts.any(receipt => receipt.delivered_on == day)
-    if (other == at or was_paid) and not is_reported { days.push(day) }
+    if (other == at or was_paid) and not order.has_receipt(day) { days.push(day) }
   }
 
   days.min()

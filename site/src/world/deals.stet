@@ -8,6 +8,7 @@ import ./habits
 
 // `reported_on` is none if the warehouse won't report the delivery until somebody calls.
 pub data Delivery { day: Day, units: List<Units>, reported_on: Day? }
+  where (reported_on else day) >= day
 
 // The whole truth about one purchase. `filed_on` is none if Purchasing has mislaid the order.
 pub data Deal {

@@ -25,3 +25,14 @@ test "the parts of an order are billed in full, and no more is delivered than wa
     }
   }
 }
+
+// Two on one day would share a receipt, and the second one's invoice would pass for a copy.
+test "an order's deliveries come on different days, after it's placed" (seed: u32) {
+  for deal in invent(seed) {
+    var previous = deal.placed_on
+    for part, delivery in deal.deliveries {
+      expect delivery.day > previous and deal.invoices[part].delivered_on == delivery.day
+      previous = delivery.day
+    }
+  }
+}
