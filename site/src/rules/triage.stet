@@ -12,13 +12,54 @@ pub table Cause | label: Str          | is_waiting: Bool {
   duplicate     | "Billed twice"      | false
 }
 
+// These three are worded apart from the code below and from `Tolerances`, so as to check them.
+spec fn is_too_dear(order: Order, at: Int, item: Int, limits: Tolerances) -> Bool {
+  require 0 <= at < order.entries.size and 0 <= item < order.lines.size
+
+  billed = order.entries[at].invoice.lines[item]
+  billed.units > 0 and billed.price * 1000 > order.lines[item].price * (1000 + limits.price)
+}
+
+// Too few units would be left for this line, even if the whole order were received.
+spec fn is_beyond_order(order: Order, at: Int, item: Int, limits: Tolerances) -> Bool {
+  require 0 <= at < order.entries.size and 0 <= item < order.lines.size
+
+  left = order.lines[item].units - order.entries.sum(entry => entry.paid_units(item))
+  max(0, left) * 1000 < order.entries[at].invoice.lines[item].units * (1000 - limits.quantity)
+}
+
+// The delivery that `other` bills for has no receipt, and `other` is this invoice or has used up
+// units.
+spec fn waits_on(order: Order, at: Int, other: Int) -> Bool {
+  require 0 <= other < order.entries.size
+
+  entry = order.entries[other]
+  took_units = entry.settlement is some(settled)
+    and any paid in settled.payments { paid.line.units > 0 }
+  (other == at or took_units)
+    and every receipt in order.receipts { receipt.delivered_on != entry.invoice.delivered_on }
+}
+
 // A fault that no paper could mend is named ahead of a missing receipt, since waiting is no use.
 pub fn cause_of(order: Order, at: Int, limits: Tolerances) -> Cause {
   claim (result == :duplicate) == is_copy(order.entries, at)
-  claim if result == :no_receipt {
-    every item, billed in order.entries[at].invoice.lines {
-      limits.allows_price(billed, order.lines[item].price)
+  claim (result == :no_order) == (order.filed_on is none and not is_copy(order.entries, at))
+  claim if result == :price {
+    any item in 0..order.lines.size { is_too_dear(order, at, item, limits) }
+  }
+
+  claim if result == :beyond_order {
+    any item in 0..order.lines.size { is_beyond_order(order, at, item, limits) }
+  }
+
+  claim if result is :no_receipt | :short {
+    every item in 0..order.lines.size {
+      not is_too_dear(order, at, item, limits) and not is_beyond_order(order, at, item, limits)
     }
+  }
+
+  claim if result is :no_receipt | :short {
+    (result == :no_receipt) == any other in 0..order.entries.size { waits_on(order, at, other) }
   }
 
   if order.is_duplicate(at) { return :duplicate }
@@ -37,10 +78,24 @@ pub fn cause_of(order: Order, at: Int, limits: Tolerances) -> Cause {
 // The day of the earliest delivery whose receipt this invoice needs. That may be another invoice's
 // delivery, if that one was paid ahead of its receipt and has taken this one's units.
 pub fn unreported_delivery(order: Order, at: Int) -> Day? {
+  claim every other, entry in order.entries {
+    if waits_on(order, at, other) { result is some(day) and day <= entry.invoice.delivered_on }
+  }
+
+  claim if result is some(day) {
+    any other, entry in order.entries {
+      waits_on(order, at, other) and entry.invoice.delivered_on == day
+    }
+  }
+
   var days = List<Day>()
   for other, entry in order.entries {
+    invariant every done in 0..other {
+      if waits_on(order, at, done) { days.has(order.entries[done].invoice.delivered_on) }
+    }
+
     day = entry.invoice.delivered_on
-    was_paid = (entry.settlement?.amount() else 0) > 0
+    was_paid = entry.settlement is some(done) and done.payments.any(paid => paid.line.units > 0)
     if (other == at or was_paid) and not order.has_receipt(day) { days.push(day) }
   }
 

@@ -1,4 +1,4 @@
-import ./papers { Invoice, Receipt }
+import ./papers { Invoice, Receipt, Ruling }
 import ./tolerances { Cents, Line, Units }
 
 const exact = Tolerances { price: 0, quantity: 0 }
@@ -46,5 +46,35 @@ test "an invoice whose units went to one that was paid early waits for that one'
   order.rule(0, :pay_as_billed, 1)
   order.bill(invoice(3, 50), exact)
   order.receive(receipt(3, 50), exact)
+  expect cause_of(order, 1, exact) == :no_receipt and unreported_delivery(order, 1) == 1
+}
+
+test "of several missing receipts, the earliest delivery's is the one that's waited for" {
+  var order = bolts()
+  for at, day in [3, 1, 2] {
+    order.bill(invoice(day, 20), exact)
+    order.rule(at, :pay_as_billed, 4)
+  }
+
+  order.bill(invoice(4, 20), exact)
+  expect unreported_delivery(order, 3) == 1
+}
+
+test "an invoice that took no units keeps no other waiting for its receipt" {
+  ruling: Ruling? = each(none, some(:cancel), some(:pay_what_matches))
+  var order = bolts()
+  order.bill(invoice(1, 50), exact)
+  if ruling is some(chosen) { order.rule(0, chosen, 1) }
+  order.bill(invoice(3, 50), exact)
+  expect unreported_delivery(order, 1) == 3
+  order.receive(receipt(3, 45), exact)
+  expect cause_of(order, 1, exact) == :short
+}
+
+test "an invoice for free goods takes units too, so another can wait for its receipt" {
+  var order = bolts()
+  order.receive(receipt(3, 50), exact)
+  order.bill(invoice(1, 50, price: 0), exact)
+  order.bill(invoice(3, 50), exact)
   expect cause_of(order, 1, exact) == :no_receipt and unreported_delivery(order, 1) == 1
 }
