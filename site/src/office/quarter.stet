@@ -1,5 +1,6 @@
 // One quarter in the office, with the team leader's decisions.
-import ../rules/ledger { Place }
+import ../rules/ledger { Place, same_papers }
+import ../rules/order { only_cleared, only_ruled }
 import ../rules/tolerances { Tolerances }
 import ../world/calendar
 import ../world/cast { Clerk, Site }
@@ -59,8 +60,58 @@ pub fn Quarter.finish_day(edit self) {
   @yardstick.open_mail()
 }
 
+// The decision has had its effect, and nothing else has changed.
+spec fn is_carried_out(decision: Decision, was: Office, now: Office) -> Bool {
+  now.books.orders.size == was.books.orders.size and match decision {
+    :tolerate(limits) => now == Office { ..was, books: now.books }
+      and now.books.tolerances == limits
+      and every id, order in was.books.orders {
+        only_cleared(order.entries, now.books.orders[id].entries, limits, was.today)
+      }
+    :call_below(threshold) => now == Office { ..was, threshold }
+    :assign(site, clerk, _) => now == Office { ..was, desks: now.desks }
+      and now.desks.size == was.desks.size
+      and every at, desk in now.desks {
+        every other: Site {
+          desk.has(other) == if other == site { at == Int(clerk) } else { was.desks[at].has(other) }
+        }
+      }
+    :set_urgent(place, is_urgent) => {
+      others = was.urgent.filter(other => other != place)
+      now == Office { ..was, urgent: now.urgent }
+        and now.urgent
+          == if is_urgent and was.books.is_held(place) { others + [place] } else { others }
+    }
+    :pay_anyway(place) => now == Office { ..was, books: now.books }
+      and now.books.tolerances == was.books.tolerances
+      and every id, order in was.books.orders {
+        entries = now.books.orders[id].entries
+        if id == place.order {
+          only_ruled(order.entries, entries, place.entry, :pay_as_billed, was.today)
+        } else {
+          entries == order.entries
+        }
+      }
+  }
+}
+
 // A decision about an invoice that's no longer on hold does nothing.
 pub fn Quarter.decide(edit self, decision: Decision) {
+  claim self == Quarter { ..old self, office: @office }
+  claim if old @is_over() {
+    @office == old @office
+  } else {
+    is_carried_out(decision, old @office, @office)
+  }
+
+  // The harms: a decision files no paper, and no invoice is paid anyway but the one that she chose.
+  claim same_papers(old @office.books, @office.books)
+  claim every place: Place {
+    if @office.books.is_paid_anyway(place) {
+      old @office.books.is_paid_anyway(place) or decision == :pay_anyway(place)
+    }
+  }
+
   if @is_over() { return }
   match decision {
     :tolerate(limits) => @office.books.set_tolerances(limits, @office.today)

@@ -1,5 +1,6 @@
 import ../rules/papers { Authority }
 import ../rules/triage { Cause }
+import ../world/deals { Deal }
 import ./holds
 import ./samples
 
@@ -8,6 +9,11 @@ fn played(seed: Int, limits: Tolerances) -> Quarter {
   quarter.decide(:tolerate(limits))
   while not quarter.is_over() { quarter.finish_day() }
   quarter
+}
+
+fn quarter_of(take all: List<Deal>) -> Quarter {
+  opened = Office(all, 0)
+  Quarter { office: opened, yardstick: opened, opening_costs: Costs {} }
 }
 
 fn run_until(edit quarter: Quarter, date: Str) {
@@ -60,9 +66,26 @@ test "nothing changes once the quarter is over" {
   expect quarter == before
 }
 
+test "a new Call first goes behind the earlier ones, and taking one back undoes just that" {
+  var quarter = quarter_of([samples.sample(2), samples.sample(2), samples.sample(2)])
+  before = copy quarter
+  places = [2, 0, 1].map(id => Place { order: id, entry: 0 })
+  for place in places { quarter.decide(:set_urgent(place, true)) }
+  expect calls.queue(quarter.office, holds.all(quarter.office)).map(hold => hold.place) == places
+  for place in places { quarter.decide(:set_urgent(place, false)) }
+  expect quarter == before
+}
+
+test "paying anyway pays that invoice today, and leaves its receipt to come" {
+  var quarter = quarter_of([samples.sample(2), samples.sample(2)])
+  quarter.decide(:pay_anyway(Place { order: 1, entry: 0 }))
+  expect quarter.office.books.holds() == [Place { order: 0, entry: 0 }]
+  expect quarter.office.books.orders[1].entries[0].settlement?.day == 0
+  expect quarter.office.books.orders[1].receipts.is_empty()
+}
+
 test "after any decisions, each site has one clerk" (decisions: List<Decision>) {
-  opened = Office([samples.sample(2), samples.sample(none, price: 1100)], 0)
-  var quarter = Quarter { office: opened, yardstick: opened, opening_costs: Costs {} }
+  var quarter = quarter_of([samples.sample(2), samples.sample(none, price: 1100)])
   for decision in decisions {
     quarter.decide(decision)
     quarter.finish_day()

@@ -1,6 +1,6 @@
 // All the orders, and the tolerances in force. Nothing outside this file can change either.
 import ./order { Order, only_cleared, only_ruled }
-import ./papers { Day, Entry, Invoice, Receipt, Ruling }
+import ./papers { Authority, Day, Entry, Invoice, Receipt, Ruling }
 import ./tolerances { Line, Tolerances }
 
 // Where an invoice is filed: its order's place in the ledger, and its own place under that order.
@@ -21,6 +21,22 @@ pub type Ledger { pub readonly tolerances: Tolerances, pub readonly orders: List
   claim every method except [receive] {
     every id, was in old @orders { @orders[id].receipts == was.receipts }
   }
+
+// The same orders are on file, with the same receipts and invoices. Only settlements may differ.
+pub spec fn same_papers(before: Ledger, after: Ledger) -> Bool {
+  after.orders.size == before.orders.size and every id, was in before.orders {
+    now = after.orders[id]
+    now.lines == was.lines
+      and now.filed_on == was.filed_on
+      and now.receipts == was.receipts
+      and now.entries.size == was.entries.size
+      and every at, entry in was.entries { now.entries[at].invoice == entry.invoice }
+  }
+}
+
+pub spec fn Ledger.is_paid_anyway(self, place: Place) -> Bool {
+  @has(place) and @entry(place).settlement?.authority == Authority.person(:pay_as_billed)
+}
 
 pub fn Ledger.new(limits: Tolerances) -> Ledger { Ledger { tolerances: limits } }
 
