@@ -3,6 +3,7 @@ import ../rules/ledger { Ledger, Place }
 import ../world/cast { Clerk }
 import ./holds { Hold }
 import ./office { Call, Finding, Office }
+import ./routine { is_routine }
 
 // The holds to call about, in order. Urgent ones go first, and then those with the most discount
 // at stake for each day that's left. Once the discount is gone, the one that lost it first is next.
@@ -19,9 +20,14 @@ pub fn queue(office: Office, held: [Hold]) -> List<Hold> {
 pub fn make_todays(edit office: Office) {
   // Paying anyway is for the team leader alone.
   claim before Ledger.rule(ruling: chosen) { chosen != :pay_as_billed }
+  claim is_routine(old office, office)
 
   for clerk in Clerk.all {
+    invariant is_routine(old office, office)
+
     for _ in 0..clerk.calls_a_day {
+      invariant is_routine(old office, office)
+
       waiting = queue(office, holds.all(office))
       hold = waiting.first_where(hold => office.clerk_for(hold.site) == clerk) else break
       finding = investigate(edit office, hold)
@@ -32,6 +38,8 @@ pub fn make_todays(edit office: Office) {
 }
 
 fn investigate(edit office: Office, hold: Hold) -> Finding {
+  claim is_routine(old office, office)
+
   id = hold.place.order
   match hold.cause {
     :duplicate => {
@@ -51,8 +59,12 @@ fn investigate(edit office: Office, hold: Hold) -> Finding {
 
 // The warehouse reports everything that has been delivered on this order so far.
 fn fetch_receipts(edit office: Office, id: Int) -> Finding {
+  claim is_routine(old office, office)
+
   var finding = Finding.hurried
   for part, delivery in copy office.deals[id].deliveries {
+    invariant is_routine(old office, office)
+
     if delivery.day > office.today or office.has_receipt(id, delivery) { continue }
     if delivery.reported_on is none { finding = :found_lost }
     office.file_receipt(id, part)

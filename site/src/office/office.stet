@@ -5,6 +5,7 @@ import ../rules/papers { Day, Receipt }
 import ../rules/tolerances { Tolerances }
 import ../world/cast { Clerk, Site }
 import ../world/deals { Deal, Delivery }
+import ./routine { is_routine }
 
 pub const opening_tolerances = Tolerances { price: 3, quantity: 0 }
 
@@ -32,8 +33,15 @@ pub data Office {
 
 // Opens on the morning of `today`, with that day's mail already in.
 pub fn Office.new(take all: List<Deal>, today: Day) -> Office {
+  claim every place: Place { not result.books.is_paid_anyway(place) }
+
   var books = Ledger(opening_tolerances)
-  for deal in all { books.add_order(deal.lines) }
+  for deal in all {
+    invariant every order in books.orders { order.entries.is_empty() }
+
+    books.add_order(deal.lines)
+  }
+
   var opened = Office { deals: all, today, books, lags: Site.all.map(_ => Lag()) }
   opened.open_mail()
   opened
@@ -54,13 +62,21 @@ pub fn Office.assign(edit self, site: Site, clerk: Clerk, position: Size) {
 
 // Call this once each morning.
 pub fn Office.open_mail(edit self) {
+  claim is_routine(old self, self)
+
   for id in 0..@deals.size {
+    invariant is_routine(old self, self)
+
     if @deals[id].filed_on == @today { @file_order(id) }
     for part in 0..@deals[id].deliveries.size {
+      invariant is_routine(old self, self)
+
       if @deals[id].deliveries[part].reported_on == @today { @file_receipt(id, part) }
     }
 
     for invoice in @deals[id].invoices {
+      invariant is_routine(old self, self)
+
       if invoice.arrived_on == @today { @books.bill(id, invoice) }
     }
   }
@@ -68,6 +84,7 @@ pub fn Office.open_mail(edit self) {
 
 // A paper that a clerk has already fetched isn't filed again when it comes in the mail.
 pub fn Office.file_order(edit self, id: Int) {
+  claim is_routine(old self, self)
   claim if old @books.orders[id].filed_on is none {
     @books.orders[id].filed_on == @today
   } else {
@@ -85,6 +102,7 @@ pub fn Office.file_order(edit self, id: Int) {
 pub fn Office.file_receipt(edit self, id: Int, part: Int) {
   proved require @deals[id].deliveries[part].day <= @today
   spec filed = (old @deals)[id].deliveries[part]
+  claim is_routine(old self, self)
   claim if old @books.orders[id].has_receipt(filed.day) {
     identical(self, old self)
   } else {

@@ -8,6 +8,7 @@ import ../world/deals
 import ./calls
 import ./costs { Costs }
 import ./office { Office, Threshold }
+import ./routine { keeps_settings }
 
 pub type Decision =
   | tolerate(Tolerances)
@@ -26,11 +27,30 @@ pub type Quarter {
   opening_costs: Costs,
   pub readonly evenings: List<Evening> = [],
 }
+  // Nothing ever alters a settled invoice.
+  claim every method {
+    every place: Place {
+      if old @office.books.has(place) and not old @office.books.is_held(place) {
+        @office.books.has(place) and @office.books.entry(place) == old @office.books.entry(place)
+      }
+    }
+  }
+  // It takes a decision to change a setting, or to pay an invoice anyway.
+  claim every method except [decide] { keeps_settings(old @office, @office) }
+  claim every method except [decide] {
+    every place: Place {
+      if @office.books.is_paid_anyway(place) { old @office.books.is_paid_anyway(place) }
+    }
+  }
 
 pub fn Quarter.new(seed: Int) -> Quarter {
+  claim every place: Place { not result.office.books.is_paid_anyway(place) }
+
   var opened = Office(deals.invent(seed), calendar.first_day)
   end_day(edit opened)
   while opened.today < 0 {
+    invariant every place: Place { not opened.books.is_paid_anyway(place) }
+
     opened.open_mail()
     end_day(edit opened)
   }
@@ -45,6 +65,16 @@ pub fn Quarter.is_over(self) -> Bool { @office.today >= calendar.quarter_days }
 pub fn Quarter.costs(self) -> Costs { costs.to_date(@office).since(@opening_costs) }
 
 pub fn Quarter.finish_day(edit self) {
+  claim if old @is_over() { self == old self } else { @office.today == old @office.today + 1 }
+
+  // What's settled is dated the day that has ended, or the morning that follows it.
+  claim every place: Place {
+    if @office.books.has(place) and @office.books.entry(place).settlement is some(settled) {
+      old @office.today <= settled.day <= @office.today
+        or (old @office.books.has(place) and not old @office.books.is_held(place))
+    }
+  }
+
   if @is_over() { return }
   end_day(edit @office)
   end_day(edit @yardstick)

@@ -1,0 +1,52 @@
+// All that the mail and the clerks may do in a day, without the team leader. Only proofs use this.
+import ../rules/order { Order }
+import ../rules/papers { Authority, Day, Entry, Receipt }
+import ../rules/tolerances { Tolerances }
+import ./office { Office }
+
+// Her settings stay as they are, and each order changes only as `is_routine_for` allows.
+pub spec fn is_routine(was: Office, now: Office) -> Bool {
+  keeps_settings(was, now) and now.today == was.today and every id, order in was.books.orders {
+    is_routine_for(order, now.books.orders[id], was.books.tolerances, was.today)
+  }
+}
+
+pub spec fn keeps_settings(was: Office, now: Office) -> Bool {
+  now.deals == was.deals
+    and now.books.orders.size == was.books.orders.size
+    and now.books.tolerances == was.books.tolerances
+    and now.threshold == was.threshold
+    and now.desks == was.desks
+}
+
+// No paper is taken back or altered, and nor is a settlement. What's new is dated today.
+spec fn is_routine_for(was: Order, now: Order, limits: Tolerances, today: Day) -> Bool {
+  (now.filed_on == was.filed_on or (was.filed_on is none and now.filed_on == today))
+    and now.receipts.size >= was.receipts.size
+    and every at, receipt in now.receipts {
+      if at < was.receipts.size {
+        receipt == was.receipts[at]
+      } else {
+        receipt.reported_on == today
+      }
+    }
+    and now.entries.size >= was.entries.size
+    and every at, entry in now.entries {
+      if at < was.entries.size {
+        entry == was.entries[at]
+          or (was.entries[at].is_held()
+            and entry.invoice == was.entries[at].invoice
+            and is_settled_routinely(entry, limits, today))
+      } else {
+        entry.invoice.arrived_on == today
+          and (entry.is_held() or is_settled_routinely(entry, limits, today))
+      }
+    }
+}
+
+// It cleared under the tolerances in force, or a clerk had it corrected or canceled.
+spec fn is_settled_routinely(entry: Entry, limits: Tolerances, today: Day) -> Bool {
+  entry.was_settled(Authority.automatic(limits), today)
+    or entry.was_settled(Authority.person(:pay_what_matches), today)
+    or entry.was_settled(Authority.person(:cancel), today)
+}
