@@ -5,7 +5,7 @@ import ../rules/papers { Day, Receipt }
 import ../rules/tolerances { Tolerances }
 import ../world/cast { Clerk, Site }
 import ../world/deals { Deal, Delivery }
-import ./routine { is_routine }
+import ./routine { is_routine, is_truthful }
 
 pub const opening_tolerances = Tolerances { price: 3, quantity: 0 }
 
@@ -33,11 +33,15 @@ pub data Office {
 
 // Opens on the morning of `today`, with that day's mail already in.
 pub fn Office.new(take all: List<Deal>, today: Day) -> Office {
+  claim is_truthful(result)
   claim every place: Place { not result.books.is_paid_anyway(place) }
 
   var books = Ledger(opening_tolerances)
-  for deal in all {
-    invariant every order in books.orders { order.entries.is_empty() }
+  for id, deal in all {
+    invariant books.orders.size == id
+    invariant every at, order in books.orders {
+      order.lines == all[at].lines and order.entries.is_empty() and order.receipts.is_empty()
+    }
 
     books.add_order(deal.lines)
   }

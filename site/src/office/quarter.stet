@@ -8,7 +8,7 @@ import ../world/deals
 import ./calls
 import ./costs { Costs }
 import ./office { Office, Threshold }
-import ./routine { keeps_settings }
+import ./routine { is_truthful, keeps_settings }
 
 pub type Decision =
   | tolerate(Tolerances)
@@ -27,6 +27,8 @@ pub type Quarter {
   opening_costs: Costs,
   pub readonly evenings: List<Evening> = [],
 }
+  // No paper is made up, and no receipt is filed ahead of its delivery.
+  claim is_truthful(@office)
   // Nothing ever alters a settled invoice.
   claim every method {
     every place: Place {
@@ -49,6 +51,7 @@ pub fn Quarter.new(seed: Int) -> Quarter {
   var opened = Office(deals.invent(seed), calendar.first_day)
   end_day(edit opened)
   while opened.today < 0 {
+    invariant is_truthful(opened)
     invariant every place: Place { not opened.books.is_paid_anyway(place) }
 
     opened.open_mail()

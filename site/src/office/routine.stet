@@ -1,4 +1,4 @@
-// All that the mail and the clerks may do in a day, without the team leader. Only proofs use this.
+// All that the mail and the clerks may do in a day, without the team leader. Only claims use this.
 import ../rules/order { Order }
 import ../rules/papers { Authority, Day, Entry, Receipt }
 import ../rules/tolerances { Tolerances }
@@ -6,9 +6,12 @@ import ./office { Office }
 
 // Her settings stay as they are, and each order changes only as `is_routine_for` allows.
 pub spec fn is_routine(was: Office, now: Office) -> Bool {
-  keeps_settings(was, now) and now.today == was.today and every id, order in was.books.orders {
-    is_routine_for(order, now.books.orders[id], was.books.tolerances, was.today)
-  }
+  keeps_settings(was, now)
+    and now.today == was.today
+    and every id, order in was.books.orders {
+      is_routine_for(order, now.books.orders[id], was.books.tolerances, was.today)
+    }
+    and if is_truthful(was) { is_truthful(now) }
 }
 
 pub spec fn keeps_settings(was: Office, now: Office) -> Bool {
@@ -17,6 +20,23 @@ pub spec fn keeps_settings(was: Office, now: Office) -> Bool {
     and now.books.tolerances == was.books.tolerances
     and now.threshold == was.threshold
     and now.desks == was.desks
+}
+
+// Each order is its deal's, each invoice was really sent, and each receipt is for just the units of
+// a delivery that has been made.
+pub spec fn is_truthful(office: Office) -> Bool {
+  office.books.orders.size == office.deals.size and every id, order in office.books.orders {
+    deal = office.deals[id]
+    order.lines == deal.lines
+      and every entry in order.entries {
+        deal.invoices.has(entry.invoice) and entry.invoice.arrived_on <= office.today
+      }
+      and every receipt in order.receipts {
+        receipt.delivered_on <= office.today and any delivery in deal.deliveries {
+          delivery.day == receipt.delivered_on and delivery.units == receipt.units
+        }
+      }
+  }
 }
 
 // No paper is taken back or altered, and nor is a settlement. What's new is dated today.
