@@ -1,5 +1,6 @@
 // Which holds the clerks chase, and what comes of a call.
 import ../rules/ledger { Ledger, Place }
+import ../rules/order { is_copy }
 import ../world/cast { Clerk }
 import ./holds { Hold }
 import ./office { Call, Finding, Office }
@@ -8,6 +9,18 @@ import ./routine { is_routine }
 // The holds to call about, in order. Urgent ones go first, and then those with the most discount
 // at stake for each day that's left. Once the discount is gone, the one that lost it first is next.
 pub fn queue(office: Office, held: [Hold]) -> List<Hold> {
+  claim is_permutation(
+    result,
+    held.filter(hold => hold.needs_call or office.urgent.has(hold.place)),
+  )
+
+  // Nothing goes ahead of an urgent hold, except one that was made urgent before it.
+  claim every at, hold in result {
+    if office.urgent.find(hold.place) is some(turn) {
+      every ahead in 0..at { office.urgent[..=turn].has(result[ahead].place) }
+    }
+  }
+
   wanted = held.filter(hold => hold.needs_call or office.urgent.has(hold.place))
   wanted.sorted_by(hold => {
     days_left = max(1, hold.offer.last_day - office.today + 1)
@@ -21,6 +34,13 @@ pub fn make_todays(edit office: Office) {
   // Paying anyway is for the team leader alone.
   claim before Ledger.rule(ruling: chosen) { chosen != :pay_as_billed }
   claim is_routine(old office, office)
+
+  // Clerks chase only the holds that need a call, and those that the team leader asks them to.
+  claim before investigate(asking, hold) {
+    asking.books.is_held(hold.place)
+      and hold == holds.assess(asking, hold.place)
+      and (hold.needs_call or asking.urgent.has(hold.place))
+  }
 
   for clerk in Clerk.all {
     invariant is_routine(old office, office)
@@ -38,7 +58,29 @@ pub fn make_todays(edit office: Office) {
 }
 
 fn investigate(edit office: Office, hold: Hold) -> Finding {
+  proved require office.books.is_held(hold.place)
+  proved require (hold.cause == :duplicate)
+    == is_copy(office.books.orders[hold.place.order].entries, hold.place.entry)
   claim is_routine(old office, office)
+
+  // A call cancels a copy, and no other invoice.
+  claim before Ledger.rule(_, place, ruling) {
+    place == hold.place and (ruling == :cancel) == (hold.cause == :duplicate)
+  }
+
+  claim if hold.cause == :duplicate {
+    office.books.entry(hold.place).was_settled(:person(:cancel), office.today)
+  }
+
+  // No call is wasted. It gets the order on file if that's missing, and otherwise it ends the hold.
+  claim if hold.cause == :no_order {
+    office.books.orders[hold.place.order].filed_on is not none
+  } else {
+    not office.books.is_held(hold.place)
+  }
+
+  // The harm: no supplier is paid short for goods that were delivered, but not yet reported.
+  claim before correct(asking, place) { has_every_receipt(asking, place.order) }
 
   id = hold.place.order
   match hold.cause {
@@ -57,13 +99,25 @@ fn investigate(edit office: Office, hold: Hold) -> Finding {
   }
 }
 
+spec fn has_every_receipt(office: Office, id: Int) -> Bool {
+  0 <= id < min(office.deals.size, office.books.orders.size)
+    and every delivery in office.deals[id].deliveries {
+      delivery.day > office.today or office.books.orders[id].has_receipt(delivery.day)
+    }
+}
+
 // The warehouse reports everything that has been delivered on this order so far.
 fn fetch_receipts(edit office: Office, id: Int) -> Finding {
+  proved require 0 <= id < office.books.orders.size
   claim is_routine(old office, office)
+  claim has_every_receipt(office, id)
 
   var finding = Finding.hurried
   for part, delivery in copy office.deals[id].deliveries {
     invariant is_routine(old office, office)
+    invariant every done in office.deals[id].deliveries[..part] {
+      done.day > office.today or office.books.orders[id].has_receipt(done.day)
+    }
 
     if delivery.day > office.today or office.has_receipt(id, delivery) { continue }
     if delivery.reported_on is none { finding = :found_lost }

@@ -58,3 +58,25 @@ test "an urgent hold goes first, even if it's likely to clear alone" {
   make_todays(edit office)
   expect called(office) == [1, 0] and office.urgent.is_empty()
 }
+
+test "once their discounts are gone, the hold that lost its own first is called first" {
+  var office =
+    seasoned([Deal { ..sample(0, price: 2000), supplier: :dunmore }, sample(0, price: 1100)])
+  idle(edit office, 11)
+  make_todays(edit office)
+  expect called(office) == [1, 0]
+}
+
+test "a smaller discount that's about to be lost goes ahead of a larger one that can wait" {
+  var office =
+    seasoned([Deal { ..sample(0, price: 2000), supplier: :eastgate }, sample(0, price: 1100)])
+  idle(edit office, 8)
+  make_todays(edit office)
+  expect called(office) == [1, 0]
+}
+
+test "a call fetches the receipts before it has a price corrected" {
+  var office = seasoned([sample(7, price: 1100)])
+  make_todays(edit office)
+  expect office.books.orders[0].entries[0].settlement?.amount() == 100_000
+}

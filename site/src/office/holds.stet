@@ -26,6 +26,9 @@ pub data Hold {
 }
 
 pub fn all(office: Office) -> List<Hold> {
+  claim result.map(hold => hold.place) == office.books.holds()
+  claim every hold in result { hold == assess(office, hold.place) }
+
   office.books.holds().map(place => assess(office, place))
 }
 

@@ -115,9 +115,15 @@ pub fn Ledger.has(self, place: Place) -> Bool {
 pub fn Ledger.is_held(self, place: Place) -> Bool { @has(place) and @entry(place).is_held() }
 
 pub fn Ledger.places_where(self, is_wanted: fn(Entry) -> Bool) -> List<Place> {
+  claim every at, place in result { not result[..at].has(place) }
+
   var places = List<Place>()
   for id, order in @orders {
+    invariant every seen in places { seen.order < id }
+
     for at, entry in order.entries {
+      invariant every seen in places { seen.order < id or (seen.order == id and seen.entry < at) }
+
       if is_wanted(entry) { places.push(Place { order: id, entry: at }) }
     }
   }
@@ -125,4 +131,9 @@ pub fn Ledger.places_where(self, is_wanted: fn(Entry) -> Bool) -> List<Place> {
   places
 }
 
-pub fn Ledger.holds(self) -> List<Place> { @places_where(entry => entry.is_held()) }
+pub fn Ledger.holds(self) -> List<Place> {
+  claim every place: Place { result.has(place) == @is_held(place) }
+  claim every at, place in result { not result[..at].has(place) }
+
+  @places_where(entry => entry.is_held())
+}
