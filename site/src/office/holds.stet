@@ -39,6 +39,25 @@ pub fn assess(office: Office, place: Place) -> Hold {
   claim (result.cause == :duplicate)
     == is_copy(office.books.orders[place.order].entries, place.entry)
 
+  // The forecast goes by the site that owes the paper, and by how long that has been missing.
+  spec papers = office.books.orders[place.order]
+  spec deal = office.deals[place.order]
+  claim result.place == place
+    and result.cause == triage.cause_of(papers, place.entry, office.books.tolerances)
+  claim result.site == if result.cause == :no_order { Site.purchasing } else { deal.warehouse }
+  claim (result.forecast is not none) == result.cause.is_waiting
+  claim if result.forecast is some(seen) {
+    since = if result.cause == :no_order {
+      some(deal.placed_on)
+    } else {
+      triage.unreported_delivery(papers, place.entry)
+    }
+
+    since is some(day)
+      and seen.waited == office.today - day
+      and seen.chance == office.lags[Int(result.site)].chance(seen.waited)
+  }
+
   invoice = office.books.entry(place).invoice
   cause = triage.cause_of(office.books.orders[place.order], place.entry, office.books.tolerances)
   site = if cause == :no_order { Site.purchasing } else { office.deals[place.order].warehouse }

@@ -26,6 +26,19 @@ test "a wrong price needs a call at once, and a missing order waits on Purchasin
   expect all(office)[0].offer == Offer { cents: 2200, last_day: 8 }
 }
 
+test "a missing order's wait counts from the day that it was placed" {
+  office = seasoned([Deal { ..sample(0), placed_on: -3, filed_on: none }])
+  expect all(office)[0].forecast == Forecast { waited: 3, chance: 50, expected_on: 1 }
+}
+
+test "a paper that's expected on a discount's last day is in time for it" {
+  (days, is_too_late) = each((8, false), (9, true))
+  var office = Office([sample(none)], 0)
+  office.lags[Int(Site.reno)].learn(:took(days))
+  expect all(office)[0].is_cutting_it_fine(0) == is_too_late
+  expect not all(office)[0].is_cutting_it_fine(9)
+}
+
 test "the forecast can't see when a receipt will really come" {
   expect all(seasoned([sample(1)])) == all(seasoned([sample(none, delivered: 50)]))
 }

@@ -95,6 +95,12 @@ pub fn Office.file_order(edit self, id: Int) {
     identical(self, old self)
   }
 
+  claim before Lag.learn(_, outcome) {
+    is_lag(outcome, old @deals[id].placed_on, old @deals[id].filed_on)
+  }
+
+  claim every at, was in old @lags { at == Int(Site.purchasing) or @lags[at] == was }
+
   if @books.orders[id].filed_on is not none { return }
   @books.put_on_file(id, @today)
 
@@ -115,6 +121,15 @@ pub fn Office.file_receipt(edit self, id: Int, part: Int) {
         + [Receipt { delivered_on: filed.day, reported_on: @today, units: filed.units }]
   }
 
+  // The lag is learned once, and for the warehouse that took it.
+  spec site = Int((old @deals)[id].warehouse)
+  claim Lag.learn.calls.size <= 1
+  claim if not old @books.orders[id].has_receipt(filed.day) {
+    @lags[site].outcomes.last() is some(outcome) and is_lag(outcome, filed.day, filed.reported_on)
+  }
+
+  claim every at, was in old @lags { at == site or @lags[at] == was }
+
   delivery = @deals[id].deliveries[part]
   if @has_receipt(id, delivery) { return }
   receipt = Receipt { delivered_on: delivery.day, reported_on: @today, units: delivery.units }
@@ -124,6 +139,14 @@ pub fn Office.file_receipt(edit self, id: Int, part: Int) {
 
 pub fn Office.has_receipt(self, id: Int, delivery: Delivery) -> Bool {
   @books.orders[id].has_receipt(delivery.day)
+}
+
+// This is worded apart from `outcome_of`, so as to check it.
+spec fn is_lag(outcome: Outcome, start: Day, unprompted_on: Day?) -> Bool {
+  match outcome {
+    :took(days) => unprompted_on is some(day) and day == start + days
+    :lost => unprompted_on is none
+  }
 }
 
 // A site that's hurried says when it would have reported, and that's the lag that is learned.

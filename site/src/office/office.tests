@@ -24,6 +24,15 @@ test "an order that was fetched early isn't filed or learned from again" {
   expect office.books.orders[0].filed_on == 1 and office.lag(:purchasing).outcomes == [:took(4)]
 }
 
+test "a lost paper is learned of only once a call has found it" {
+  var office = Office([Deal { ..sample(none), filed_on: none }], 0)
+  idle(edit office, 20)
+  expect office.lags.all(lag => lag.outcomes.is_empty())
+  office.file_order(0)
+  office.file_receipt(0, 0)
+  expect office.lag(:purchasing).outcomes == [:lost] and office.lag(:reno).outcomes == [:lost]
+}
+
 test "only late orders teach Purchasing's lag" {
   var office = Office([sample(0), Deal { ..sample(0), filed_on: 4 }], 0)
   expect office.books.holds().map(place => place.order) == [1]

@@ -16,6 +16,9 @@ pub fn Lag.new() -> Lag { Lag {} }
 pub fn Lag.learn(edit self, outcome: Outcome) {
   claim @outcomes.last() == outcome
 
+  // Only the oldest is forgotten, and only when there's no room for it.
+  claim @outcomes == (old @outcomes + [outcome])[max(0, old @outcomes.size + 1 - memory_size)..]
+
   if @outcomes.size == memory_size { _ = @outcomes.remove(0) }
   @outcomes.push(outcome)
 }
@@ -34,6 +37,11 @@ pub fn Lag.chance(self, waited: Int) -> Percent {
 
   // Nobody is told to wait longer than any report has been seen to take.
   claim if @outcomes.all(outcome => not (outcome is :took(days) and days > waited)) { result == 0 }
+
+  // It's the share, rounded down, of those that were still missing by now and then came.
+  spec later = @outcomes.count(outcome => outcome is :took(days) and days > waited)
+  spec missing = later + @outcomes.count(outcome => outcome is :lost) + 1
+  claim result * missing <= later * 100 < (result + 1) * missing
 
   came = @came_after(waited)
   came * 100 / (came + @count(:lost) + 1)
