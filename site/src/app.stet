@@ -1,6 +1,8 @@
 import widgets/dialog
 import widgets/toasts
 import widgets/tooltips
+import ./office/diary { Diary }
+import ./office/quarter { Quarter }
 import ./ui/bulletin { Bulletin }
 import ./ui/policy { Policy }
 import ./ui/cost_chart { CostChart }
@@ -11,6 +13,14 @@ import ./ui/registers { Registers }
 import ./ui/session
 import ./ui/lanes { Lanes }
 import ./ui/masthead { Masthead }
+
+// Nothing on the page pays an invoice anyway until the team leader has confirmed it, and nothing
+// makes a decision by another route, apart from replaying her saved ones.
+claim before session.decide(decision) {
+  decision is not :pay_anyway(_) or dialog.confirm returned true
+}
+
+claim never uses Quarter.decide except [session.decide, Diary.replay]
 
 view Page() {
   <Masthead/>

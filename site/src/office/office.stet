@@ -33,7 +33,7 @@ pub data Office {
 
 // Opens on the morning of `today`, with that day's mail already in.
 pub fn Office.new(take all: List<Deal>, today: Day) -> Office {
-  claim is_truthful(result)
+  claim result.today == today and is_truthful(result)
   claim every place: Place { not result.books.is_paid_anyway(place) }
 
   var books = Ledger(opening_tolerances)

@@ -46,12 +46,13 @@ pub type Quarter {
   }
 
 pub fn Quarter.new(seed: Int) -> Quarter {
+  claim result.office.today == 0
   claim every place: Place { not result.office.books.is_paid_anyway(place) }
 
   var opened = Office(deals.invent(seed), calendar.first_day)
   end_day(edit opened)
   while opened.today < 0 {
-    invariant is_truthful(opened)
+    invariant opened.today <= 0 and is_truthful(opened)
     invariant every place: Place { not opened.books.is_paid_anyway(place) }
 
     opened.open_mail()

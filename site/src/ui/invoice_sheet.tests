@@ -43,6 +43,18 @@ test "paying anyway asks first, and overpays by what was billed above the order"
   expect figures(tab) == [before[0] - 1, before[1], 0, (hold.amount - fair + 50) / 100]
 }
 
+test "paying anyway and Call first are both still there after a reload" {
+  (paid, urgent) = (example(:price), example(:no_order))
+  tab = open_tab("/")
+  for label in ["Hold {paid.number}", "Pay anyway", "Pay in full", "Close"] { tab.click(label) }
+  for label in ["Hold {urgent.number}", "Call first", "Close"] { tab.click(label) }
+  shown = tab.texts(css("main"))
+  tab.reload()
+  expect tab.texts(css("main")) == shown
+  tab.click("Hold {urgent.number}")
+  expect tab.attribute("Call first", "aria-pressed") == "true"
+}
+
 test "a payment isn't made if another tab has moved on since it was asked about" {
   tab = open_tab("/")
   other = open_tab("/")
