@@ -1,6 +1,7 @@
 // What the holds have cost. This is the score, so unlike the forecasts, it knows what was really
 // delivered.
 import ../rules/ledger { Place }
+import ../rules/order { is_copy }
 import ./holds
 import ./office { Office }
 
@@ -40,6 +41,17 @@ pub fn to_date(office: Office) -> Costs {
 
 // A discount is missed as soon as its last day ends with the invoice still on hold.
 pub fn missed_discount(office: Office, place: Place) -> Int {
+  spec entry = office.books.entry(place)
+  spec supplier = office.deals[place.order].supplier
+  spec held_until = entry.settlement?.day else office.today
+  claim result
+    == if held_until - entry.invoice.arrived_on <= supplier.days
+        or is_copy(office.books.orders[place.order].entries, place.entry) {
+          0
+        } else {
+          entry.invoice.amount() * supplier.discount / 100
+        }
+
   offer = holds.offer_on(office, place)
   offer.cents - offer.left_on(office.books.entry(place).settlement?.day else office.today)
 }

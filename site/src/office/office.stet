@@ -5,7 +5,7 @@ import ../rules/papers { Day, Receipt }
 import ../rules/tolerances { Tolerances }
 import ../world/cast { Clerk, Site }
 import ../world/deals { Deal, Delivery }
-import ./routine { is_routine, is_truthful }
+import ./routine { has_mail_up_to, has_todays_mail, is_routine, is_truthful }
 
 pub const opening_tolerances = Tolerances { price: 3, quantity: 0 }
 
@@ -67,19 +67,25 @@ pub fn Office.assign(edit self, site: Site, clerk: Clerk, position: Size) {
 // Call this once each morning.
 pub fn Office.open_mail(edit self) {
   claim is_routine(old self, self)
+  claim every id in 0..@deals.size { has_todays_mail(self, id) }
 
   for id in 0..@deals.size {
     invariant is_routine(old self, self)
+    invariant every done in 0..id { has_todays_mail(self, done) }
 
     if @deals[id].filed_on == @today { @file_order(id) }
     for part in 0..@deals[id].deliveries.size {
       invariant is_routine(old self, self)
+      invariant every done in 0..id { has_todays_mail(self, done) }
+      invariant has_mail_up_to(self, id, part, 0)
 
       if @deals[id].deliveries[part].reported_on == @today { @file_receipt(id, part) }
     }
 
-    for invoice in @deals[id].invoices {
+    for at, invoice in @deals[id].invoices {
       invariant is_routine(old self, self)
+      invariant every done in 0..id { has_todays_mail(self, done) }
+      invariant has_mail_up_to(self, id, @deals[id].deliveries.size, at)
 
       if invoice.arrived_on == @today { @books.bill(id, invoice) }
     }

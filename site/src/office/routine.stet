@@ -1,4 +1,4 @@
-// All that the mail and the clerks may do in a day, without the team leader. Only claims use this.
+// What the mail and the clerks do in a day, without the team leader. Only claims use this file.
 import ../rules/order { Order }
 import ../rules/papers { Authority, Day, Entry, Receipt }
 import ../rules/tolerances { Tolerances }
@@ -69,4 +69,25 @@ spec fn is_settled_routinely(entry: Entry, limits: Tolerances, today: Day) -> Bo
   entry.was_settled(Authority.automatic(limits), today)
     or entry.was_settled(Authority.person(:pay_what_matches), today)
     or entry.was_settled(Authority.person(:cancel), today)
+}
+
+// Every paper that's due today is on the books. `is_truthful` says that each deal has its order.
+pub spec fn has_todays_mail(office: Office, id: Int) -> Bool {
+  deal = office.deals.get(id) else return true
+  has_mail_up_to(office, id, deal.deliveries.size, deal.invoices.size)
+}
+
+// The same, for just so many of the deal's deliveries and invoices.
+pub spec fn has_mail_up_to(office: Office, id: Int, deliveries: Int, invoices: Int) -> Bool {
+  deal = office.deals.get(id) else return true
+  order = office.books.orders.get(id) else return true
+  (deal.filed_on != office.today or order.filed_on is not none)
+    and every part, delivery in deal.deliveries {
+      part >= deliveries or delivery.reported_on != office.today or order.has_receipt(delivery.day)
+    }
+    and every at, invoice in deal.invoices {
+      at >= invoices
+        or invoice.arrived_on != office.today
+        or any entry in order.entries { entry.invoice == invoice }
+    }
 }

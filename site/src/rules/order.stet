@@ -154,6 +154,14 @@ spec fn Order.should_clear(self, invoice: Invoice, limits: Tolerances) -> Bool {
   }
 }
 
+spec fn has_had_its_turn(was: Order, after: [Entry], at: Int, limits: Tolerances) -> Bool {
+  require 0 <= at < was.entries.size and after.size == was.entries.size
+
+  is_copy(was.entries, at)
+    or not (after[at].is_held() and was.should_clear(was.entries[at].invoice, limits))
+    or after[..at] != was.entries[..at]
+}
+
 // No invoice is on hold that these tolerances would pass, unless it's billed twice.
 pub spec fn Order.is_checked(self, limits: Tolerances) -> Bool {
   every at, entry in @entries {
@@ -234,9 +242,14 @@ pub fn Order.check_holds(edit self, limits: Tolerances, day: Day) {
   claim @is_checked(limits)
   claim only_cleared(old @entries, @entries, limits, day)
 
+  // A hold that matches is passed over only if an older one has cleared, and so taken its units.
+  claim every at in 0..@entries.size { has_had_its_turn(old self, @entries, at, limits) }
+
   for at in 0..@entries.size {
     invariant @lines == old @lines and @receipts == old @receipts and @filed_on == old @filed_on
     invariant only_cleared(old @entries, @entries, limits, day)
+    invariant @entries[at..] == (old @entries)[at..]
+    invariant every done in 0..at { has_had_its_turn(old self, @entries, done, limits) }
     invariant every done in 0..at {
       is_copy(@entries, done)
         or not (@entries[done].is_held() and @should_clear(@entries[done].invoice, limits))
