@@ -80,3 +80,11 @@ test "a call fetches the receipts before it has a price corrected" {
   make_todays(edit office)
   expect office.books.orders[0].entries[0].settlement?.amount() == 100_000
 }
+
+test "a hold whose order has been fetched can get its next call the same day" {
+  var office = seasoned([Deal { ..sample(0, site: :tacoma, price: 1100), filed_on: none }])
+  idle(edit office, 5)
+  make_todays(edit office)
+  expect office.calls.map(call => (call.clerk, call.finding))
+    == [(:ben, :found_lost), (:chloe, :corrected(10_000))]
+}

@@ -1,0 +1,125 @@
+// Plays real quarters with generated decisions, and checks what no claim covers.
+import json
+import ../rules/ledger { Place }
+import ../rules/tolerances { Tolerances }
+import ../world/cast { Clerk, Site }
+import ./diary { Diary, Note }
+import ./office { Office, Threshold }
+import ./quarter { Decision, Quarter }
+import ./calls
+import ./costs
+import ./holds
+import ./preview
+
+type Slider = Int where 0 <= it <= 50
+
+// A hold is picked by a count, since a generated Place would seldom be on hold.
+type Move =
+  | tolerate(price: Slider, quantity: Slider)
+  | call_below(Threshold)
+  | assign(Site, Clerk)
+  | call_first(pick: u8, is_urgent: Bool)
+  | pay_anyway(pick: u8)
+  | next_day
+
+type Moves = List<Move> where it.size <= 16
+
+fn picked(seen: Office, pick: u8) -> Place {
+  places = seen.books.holds()
+  places[Int(pick) % places.size]
+}
+
+fn decision_for(seen: Office, move: Move) -> Decision? {
+  match move {
+    :tolerate(price, quantity) => Decision.tolerate(Tolerances { price, quantity })
+    :call_below(threshold) => Decision.call_below(threshold)
+    :assign(site, clerk) => Decision.assign(site, clerk, 0)
+    :call_first(pick, is_urgent) => Decision.set_urgent(picked(seen, pick), is_urgent)
+    :pay_anyway(pick) => Decision.pay_anyway(picked(seen, pick))
+    :next_day => none
+  }
+}
+
+// Each paper is filed once, on the day that it's due, unless a call about its order got it sooner.
+fn audit_papers(seen: Office) {
+  for id, deal in seen.deals {
+    order = seen.books.orders[id]
+    due = deal.invoices.filter(invoice => invoice.arrived_on <= seen.today)
+    expect order.entries.map(entry => entry.invoice) == due.sorted_by(invoice => invoice.arrived_on)
+
+    audit_day(seen, id, order.filed_on, deal.filed_on)
+    for delivery in deal.deliveries {
+      receipt = order.receipts.first_where(receipt => receipt.delivered_on == delivery.day)
+      audit_day(seen, id, receipt?.reported_on, delivery.reported_on)
+    }
+  }
+}
+
+fn audit_day(seen: Office, id: Int, filed_on: Int?, due_on: Int?) {
+  if due_on is some(due) and due <= seen.today { expect filed_on is some(day) and day <= due }
+  if filed_on is some(day) and filed_on != due_on {
+    expect seen.calls.any(call => call.day == day and call.place.order == id)
+  }
+}
+
+// Each clerk keeps to their own sites and their limit, and starts at the head of their line.
+fn audit_calls(morning: Office, next_morning: Office) {
+  line = calls.queue(morning, holds.all(morning))
+  made = next_morning.calls[morning.calls.size..]
+  expect made.all(call => call.day == morning.today)
+  for at, clerk in Clerk.all {
+    theirs = made.filter(call => call.clerk == clerk)
+    expect theirs.size <= [2, 2, 1][at]
+    for call in theirs {
+      was_on_file = morning.books.orders[call.place.order].filed_on is not none
+      sites = morning.desks[at]
+      expect sites.has(morning.deals[call.place.order].warehouse)
+        or (not was_on_file and sites.has(:purchasing))
+    }
+
+    // The line is worked out afresh for each call. So once another clerk has fetched an order, a
+    // hold on it may leave this line, or join it at the head.
+    others = made.filter(call => call.clerk != clerk).map(call => call.place.order)
+    if line.first_where(hold => morning.desks[at].has(hold.site)) is some(head)
+        and not others.has(head.place.order) {
+      expect theirs.first() is some(call)
+        and (call.place == head.place or others.has(call.place.order))
+    }
+  }
+}
+
+fn audit_preview(before: Office, after: Office) {
+  shown = preview.release(before, after.books.tolerances)
+  expect shown.count == before.books.holds().size - after.books.holds().size
+  expect shown.overpriced == costs.to_date(after).overpriced - costs.to_date(before).overpriced
+  expect shown.discounts == at_stake(before) - at_stake(after)
+}
+
+fn at_stake(seen: Office) -> Int { holds.all(seen).sum(hold => hold.offer.left_on(seen.today)) }
+
+test "whatever she decides, the mail, the calls, the preview and the save are right" (
+  seed: u32,
+  moves: Moves,
+) {
+  set_time_limit(120s)
+  var lived = Quarter(seed), notes = List<Note>()
+  for move in moves + [Move.next_day] {
+    before = copy lived.office
+    if decision_for(before, move) is some(decision) {
+      lived.decide(decision)
+      notes.push(Note { day: before.today, decision })
+      if decision is :tolerate(_) { audit_preview(before, lived.office) }
+    } else {
+      lived.finish_day()
+      audit_calls(before, lived.office)
+    }
+  }
+
+  audit_papers(lived.office)
+  saved = json.encode(Diary { seed, today: lived.office.today, notes })
+  expect json.decode<Diary>(saved).replay() == lived
+}
+
+test "every paper is filed on its day, up to the quarter's last" {
+  audit_papers(Diary { today: 64 }.replay().office)
+}
