@@ -67,6 +67,8 @@ fn audit_calls(morning: Office, next_morning: Office) {
   line = calls.queue(morning, holds.all(morning))
   made = next_morning.calls[morning.calls.size..]
   expect made.all(call => call.day == morning.today)
+  expect next_morning.urgent
+    == morning.urgent.filter(place => not made.any(call => call.place == place))
   for at, clerk in Clerk.all {
     theirs = made.filter(call => call.clerk == clerk)
     expect theirs.size <= [2, 2, 1][at]
@@ -97,7 +99,7 @@ fn audit_preview(before: Office, after: Office) {
 
 fn at_stake(seen: Office) -> Int { holds.all(seen).sum(hold => hold.offer.left_on(seen.today)) }
 
-test "whatever she decides, the mail, the calls, the preview and the save are right" (
+test "whatever she decides, the mail, the calls, the preview, the yardstick and the save are right" (
   seed: u32,
   moves: Moves,
 ) {
@@ -116,6 +118,9 @@ test "whatever she decides, the mail, the calls, the preview and the save are ri
   }
 
   audit_papers(lived.office)
+  untouched = Diary { seed, today: lived.office.today }.replay()
+  expect lived.evenings.map(evening => evening.yardstick)
+    == untouched.evenings.map(evening => evening.ours)
   saved = json.encode(Diary { seed, today: lived.office.today, notes })
   expect json.decode<Diary>(saved).replay() == lived
 }

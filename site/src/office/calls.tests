@@ -88,3 +88,12 @@ test "a hold whose order has been fetched can get its next call the same day" {
   expect office.calls.map(call => (call.clerk, call.finding))
     == [(:ben, :found_lost), (:chloe, :corrected(10_000))]
 }
+
+test "an urgent hold keeps its turn until it has had its own call" {
+  var deal = sample(0, site: :tacoma, price: 1100)
+  deal.invoices.push(copy deal.invoices[0])
+  var office = seasoned([deal])
+  office.urgent = [Place { order: 0, entry: 1 }, Place { order: 0, entry: 0 }]
+  make_todays(edit office)
+  expect office.urgent == [Place { order: 0, entry: 0 }]
+}

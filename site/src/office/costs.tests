@@ -26,3 +26,8 @@ test "paying ahead of a receipt costs nothing if the goods came, but a duplicate
   office.books.rule(Place { order: 0, entry: 1 }, :pay_as_billed, 20)
   expect to_date(office) == Costs { undelivered: 100_000 }
 }
+
+test "a price below the order's doesn't make up for another's overpayment" {
+  var office = Office([sample(0, price: 900), sample(0, price: 1002)], 0)
+  expect office.books.holds().is_empty() and to_date(office) == Costs { overpriced: 200 }
+}

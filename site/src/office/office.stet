@@ -105,6 +105,10 @@ pub fn Office.file_order(edit self, id: Int) {
     is_lag(outcome, old @deals[id].placed_on, old @deals[id].filed_on)
   }
 
+  claim if old @books.orders[id].filed_on is none {
+    Lag.learn.calls.size == if @deals[id].filed_on == @deals[id].placed_on { 0 } else { 1 }
+  }
+
   claim every at, was in old @lags { at == Int(Site.purchasing) or @lags[at] == was }
 
   if @books.orders[id].filed_on is not none { return }

@@ -48,3 +48,10 @@ test "putting an order on file doesn't clear a copy" {
   idle(edit office, 1)
   expect office.books.holds().map(place => place.entry) == [0, 2]
 }
+
+test "a site goes where it's dropped among its new clerk's, or last if that's past the end" {
+  var office = Office([], 0)
+  office.assign(:tacoma, :amara, 1)
+  office.assign(:joliet, :ben, 9)
+  expect office.desks == [[:tacoma, :savannah, :laredo], [:reno, :purchasing, :joliet], []]
+}

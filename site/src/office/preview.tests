@@ -17,3 +17,9 @@ test "new tolerances don't clear a copy, and their preview doesn't count it" {
   opened.books.set_tolerances(Tolerances { price: 50, quantity: 0 }, 0)
   expect opened.books.holds().map(place => place.entry) == [2]
 }
+
+test "units with no receipt count at the order's price, so that no cent is shown twice" {
+  opened = Office([sample(0, price: 1020, delivered: 98)], 0)
+  expect release(opened, Tolerances { price: 20, quantity: 20 })
+    == Release { count: 1, discounts: 2040, overpriced: 2000, unsupported: 2000 }
+}

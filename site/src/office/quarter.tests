@@ -12,7 +12,7 @@ fn played(seed: Int, limits: Tolerances) -> Quarter {
 }
 
 fn quarter_of(take all: List<Deal>) -> Quarter {
-  opened = Office(all, 0)
+  opened = samples.seasoned(all)
   Quarter { office: opened, yardstick: opened, opening_costs: Costs {} }
 }
 
@@ -82,6 +82,15 @@ test "paying anyway pays that invoice today, and leaves its receipt to come" {
   expect quarter.office.books.holds() == [Place { order: 0, entry: 0 }]
   expect quarter.office.books.orders[1].entries[0].settlement?.day == 0
   expect quarter.office.books.orders[1].receipts.is_empty()
+}
+
+test "an evening counts her holds and her tolerances, and not the yardstick's" {
+  var quarter = quarter_of([samples.sample(5), samples.sample(5)])
+  limits = Tolerances { price: 7, quantity: 9 }
+  quarter.decide(:tolerate(limits))
+  quarter.decide(:pay_anyway(Place { order: 1, entry: 0 }))
+  quarter.finish_day()
+  expect quarter.evenings[0].held == 1 and quarter.evenings[0].tolerances == limits
 }
 
 test "after any decisions, each site has one clerk" (decisions: List<Decision>) {

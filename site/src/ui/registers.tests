@@ -1,5 +1,6 @@
+import json
 import test_tabs { BrowserTab, css, open_tab, role }
-import ../office/diary { Diary }
+import ../office/diary { Diary, Note }
 import ../office/holds
 import ./reading { figures, numbers }
 
@@ -79,4 +80,31 @@ test "an invoice that was paid late and dear can be found, with what each fault 
   missed = late.amount * deal.supplier.discount / 100
   expect tab.texts(css("tbody tr > *"))[5..]
     == [dollars(late.amount), dollars(missed), dollars(late.amount - fair)]
+}
+
+test "a hold that's to be called first is marked, and heads the list" {
+  held = holds.all(Diary {}.replay().office).filter(hold => hold.cause == :price)
+  chosen = held.first_where(hold => hold.offer.left_on(0) == 0) else panic("no discount is gone")
+  tab = open_tab("/")
+  expect tab.count(css("tbody .badge")) == 0
+  for label in ["Hold {chosen.number}", "Call first", "Close"] { tab.click(label) }
+  expect numbers(tab, "tbody .link")[0] == chosen.number
+  expect tab.texts(css("tbody .badge")) == ["First"]
+}
+
+test "a likely hold is marked if its paper is expected after its discount's last day" {
+  // That's rare, and this quarter has one on its second day.
+  kept = Diary { seed: 3, today: 1, notes: [Note { day: 1, decision: :call_below(5) }] }
+  tab = open_tab("/")
+  tab.store(:local, "quarter", json.encode(kept))
+  tab.reload()
+  tab.click(role(:tab, "Likely to clear alone"))
+  held = holds.all(kept.replay().office)
+  marks = tab.texts(css("tbody tr > :nth-child(6)")).map(cell => cell.starts_with("Too late"))
+  expect marks.has(true) and marks.has(false)
+  for at, number in numbers(tab, "tbody .link") {
+    hold = held.first_where(hold => hold.number == number) else panic("it isn't on hold")
+    expected_on = hold.forecast?.expected_on else panic("no day is expected")
+    expect marks[at] == (1 <= hold.offer.last_day < expected_on)
+  }
 }
