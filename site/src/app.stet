@@ -20,6 +20,11 @@ claim before session.decide(decision) {
   decision is not :pay_anyway(_) or dialog.confirm returned true
 }
 
+// That holds for what reaches the quarter too. Only a replay makes a new quarter.
+claim before Quarter.decide(_, decision) {
+  decision is not :pay_anyway(_) or dialog.confirm returned true or Quarter.new returned _
+}
+
 claim never uses Quarter.decide except [session.decide, Diary.replay]
 
 view Page() {

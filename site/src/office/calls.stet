@@ -80,7 +80,9 @@ fn investigate(edit office: Office, hold: Hold) -> Finding {
   }
 
   // The harm: no supplier is paid short for goods that were delivered, but not yet reported.
-  claim before correct(asking, place) { has_every_receipt(asking, place.order) }
+  claim before Ledger.rule(books, place, ruling) {
+    ruling != :pay_what_matches or has_every_receipt(Office { ..old office, books }, place.order)
+  }
 
   id = hold.place.order
   match hold.cause {
