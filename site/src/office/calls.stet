@@ -46,8 +46,6 @@ pub fn make_todays(edit office: Office) {
     invariant is_routine(old office, office)
 
     for _ in 0..clerk.calls_a_day {
-      invariant is_routine(old office, office)
-
       waiting = queue(office, holds.all(office))
       hold = waiting.first_where(hold => office.clerk_for(hold.site) == clerk) else break
       finding = investigate(edit office, hold)
@@ -116,7 +114,7 @@ fn fetch_receipts(edit office: Office, id: Int) -> Finding {
 
   var finding = Finding.hurried
   for part, delivery in copy office.deals[id].deliveries {
-    invariant is_routine(old office, office)
+    // Each delivery so far has its receipt, unless it's still to be made.
     invariant every done in office.deals[id].deliveries[..part] {
       done.day > office.today or office.books.orders[id].has_receipt(done.day)
     }

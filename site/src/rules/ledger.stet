@@ -119,8 +119,6 @@ pub fn Ledger.places_where(self, is_wanted: fn(Entry) -> Bool) -> List<Place> {
 
   var places = List<Place>()
   for id, order in @orders {
-    invariant every seen in places { seen.order < id }
-
     for at, entry in order.entries {
       invariant every seen in places { seen.order < id or (seen.order == id and seen.entry < at) }
 

@@ -246,7 +246,6 @@ pub fn Order.check_holds(edit self, limits: Tolerances, day: Day) {
   claim every at in 0..@entries.size { has_had_its_turn(old self, @entries, at, limits) }
 
   for at in 0..@entries.size {
-    invariant @lines == old @lines and @receipts == old @receipts and @filed_on == old @filed_on
     invariant only_cleared(old @entries, @entries, limits, day)
     invariant @entries[at..] == (old @entries)[at..]
     invariant every done in 0..at { has_had_its_turn(old self, @entries, done, limits) }
