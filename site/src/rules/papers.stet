@@ -8,7 +8,11 @@ pub type Day = Int
 // A warehouse's report of one delivery, which may be only part of the order.
 pub data Receipt { delivered_on: Day, reported_on: Day, units: List<Units> }
 
-pub fn Receipt.units_of(self, item: Int) -> Units { @units.get(item) else 0 }
+pub fn Receipt.units_of(self, item: Int) -> Units {
+  claim result == if 0 <= item < @units.size { @units[item] } else { 0 }
+
+  @units.get(item) else 0
+}
 
 // `delivered_on` is the day of the delivery that the supplier says it's billing for.
 pub data Invoice { number: Int, arrived_on: Day, delivered_on: Day, lines: List<Line> }
@@ -36,13 +40,27 @@ pub spec fn Entry.was_settled(self, authority: Authority, day: Day) -> Bool {
   @settlement is some(settled) and settled.authority == authority and settled.day == day
 }
 
+// The order's claims count units by this, so it has a claim of its own.
 pub fn Entry.paid_units(self, item: Int) -> Units {
+  claim result
+    == if @settlement is some(done) and 0 <= item < done.payments.size {
+      done.payments[item].line.units
+    } else {
+      0
+    }
+
   settled = @settlement else return 0
   settled.payments.get(item)?.line.units else 0
 }
 
 pub fn Entry.supported_units(self, item: Int) -> Units {
   claim result <= @paid_units(item)
+  claim result
+    == if @settlement is some(done) and 0 <= item < done.payments.size {
+      done.payments[item].supported
+    } else {
+      0
+    }
 
   settled = @settlement else return 0
   settled.payments.get(item)?.supported else 0
