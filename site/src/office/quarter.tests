@@ -129,6 +129,15 @@ test "a copy can be paid anyway" {
   expect outcome(quarter, 4378) == ("Mar 16", :person(:pay_as_billed), 730_800)
 }
 
+test "a copy that's paid anyway is overpaid in full, and the real invoice is still paid" {
+  var quarter = Quarter(6)
+  run_until(edit quarter, "Mar 16")
+  quarter.decide(:pay_anyway(place_of(quarter, 4378)))
+  run_until(edit quarter, "Mar 22")
+  expect outcome(quarter, 4375) == ("Mar 19", :person(:pay_what_matches), 730_800)
+  expect quarter.costs().undelivered == 730_800
+}
+
 test "a copy is held on arrival, though every receipt on its order is in" {
   var quarter = Quarter(1)
   run_until(edit quarter, "Mar 12")
