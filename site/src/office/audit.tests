@@ -128,3 +128,16 @@ test "whatever she decides, the mail, the calls, the preview, the yardstick and 
 test "every paper is filed on its day, up to the quarter's last" {
   audit_papers(Diary { today: 64 }.replay().office)
 }
+
+test "paying a copy anyway overpays by all of it, and makes no difference to any other hold" (
+  seed: u32,
+) {
+  var lived = Quarter(seed)
+  for repeat in holds.all(lived.office).filter(hold => hold.cause == :duplicate) {
+    overpaid = lived.costs().overpaid()
+    others = holds.all(lived.office).filter(hold => hold.place != repeat.place)
+    lived.decide(:pay_anyway(repeat.place))
+    expect lived.costs().overpaid() == overpaid + repeat.amount
+    expect holds.all(lived.office) == others
+  }
+}

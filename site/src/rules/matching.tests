@@ -70,7 +70,7 @@ fn Model.settle(edit self, at: Int, authority: Authority, day: Int) {
     }
 
     if authority == :person(:cancel) { paid[item].units = 0 }
-    @used[item] += paid[item].units
+    if not @is_repeat(at) { @used[item] += paid[item].units }
   }
 
   @bills[at].outcome = Outcome { day, authority, paid: paid.filter(line => line.units > 0) }

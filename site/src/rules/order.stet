@@ -35,9 +35,13 @@ pub type Order {
     }
   }
   // An invoice that's billed twice never clears automatically, and unless it's paid anyway, no unit
-  // is paid for on it. So it takes no received units either.
+  // is paid for on it.
   claim every at, entry in @entries {
     if is_copy(@entries, at) { is_unpaid_or_paid_anyway(entry) }
+  }
+  // Even then, it takes no received units.
+  claim every at, entry in @entries {
+    if is_copy(@entries, at) { every item in 0..@lines.size { entry.supported_units(item) == 0 } }
   }
   // Paying anyway pays just what was billed, and a cancellation pays nothing. A correction pays
   // only for received units, at the lower of the billed price and the order's.
@@ -266,11 +270,14 @@ pub fn Order.rule(edit self, at: Int, ruling: Ruling, day: Day) {
   claim if not old @entries[at].is_held() { identical(self, old self) }
   claim only_ruled(old @entries, @entries, at, ruling, day)
 
-  // A supplier isn't paid short. Unless the invoice is canceled, or is a copy that's corrected,
-  // each billed unit is matched and paid for if there's a received one left for it.
-  claim if old @entries[at].is_held()
-      and (ruling == :pay_as_billed
-        or (ruling == :pay_what_matches and not is_copy(@entries, at))) {
+  // The harm: whatever becomes of a copy, the real invoices have as many units left to match.
+  claim if is_copy(@entries, at) {
+    every item in 0..@lines.size { @unpaid(item) == (old self).unpaid(item) }
+  }
+
+  // A supplier isn't paid short. Unless the invoice is canceled or is a copy, each billed unit is
+  // matched and paid for if there's a received one left for it.
+  claim if old @entries[at].is_held() and ruling != :cancel and not is_copy(@entries, at) {
     every item, billed in @entries[at].invoice.lines {
       @entries[at].supported_units(item) == min(billed.units, (old self).unpaid(item))
     }
