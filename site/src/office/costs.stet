@@ -6,7 +6,7 @@ import ./holds
 import ./office { Office }
 
 // The sums are in cents. `overpriced` was paid above the orders' prices, and `undelivered` was paid
-// for goods that never come.
+// for goods that never come, which includes all that a copy bills for.
 pub data Costs { missed: Int = 0, overpriced: Int = 0, undelivered: Int = 0 }
 
 pub fn Costs.overpaid(self) -> Int { @overpriced + @undelivered }
@@ -32,7 +32,8 @@ pub fn to_date(office: Office) -> Costs {
 
     for item, line in order.lines {
       delivered = office.deals[id].deliveries.sum(delivery => delivery.units[item])
-      costs.undelivered += max(0, order.paid(item) - delivered) * line.price
+      bought = min(order.used(item), delivered)
+      costs.undelivered += (order.paid(item) - bought) * line.price
     }
   }
 

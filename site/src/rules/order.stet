@@ -41,7 +41,12 @@ pub type Order {
   }
   // Even then, it takes no received units.
   claim every at, entry in @entries {
-    if is_copy(@entries, at) { every item in 0..@lines.size { entry.supported_units(item) == 0 } }
+    if is_copy(@entries, at) {
+      every item in 0..@lines.size { entry.supported_units(item) == 0 }
+    }
+  }
+  claim every at, entry in @entries {
+    if entry.settlement is some(settled) { settled.is_for_copy == is_copy(@entries, at) }
   }
   // Paying anyway pays just what was billed, and a cancellation pays nothing. A correction pays
   // only for received units, at the lower of the billed price and the order's.
@@ -139,14 +144,14 @@ pub spec fn only_ruled(
   }
 }
 
-// The units that were ordered and received, and not yet paid for. This is worded apart from `free`,
-// so as to check it.
+// The units that were ordered and received, and not yet paid for on a real invoice. This is worded
+// apart from `free`, so as to check it.
 spec fn Order.unpaid(self, item: Int) -> Int {
   require 0 <= item < @lines.size
 
   received = @receipts.sum(receipt => receipt.units_of(item))
-  paid = @entries.sum(entry => entry.paid_units(item))
-  max(0, min(@lines[item].units, received) - paid)
+  used = @entries.sum(entry => entry.used_units(item))
+  max(0, min(@lines[item].units, received) - used)
 }
 
 // Every line is cheap enough, and enough of its units were ordered, received and not yet paid for.
@@ -179,10 +184,12 @@ pub fn Order.received(self, item: Int) -> Int { @receipts.sum(receipt => receipt
 
 pub fn Order.paid(self, item: Int) -> Int { @entries.sum(entry => entry.paid_units(item)) }
 
-// The units that were ordered and received, and aren't yet paid for. Units that were paid ahead of
+pub fn Order.used(self, item: Int) -> Int { @entries.sum(entry => entry.used_units(item)) }
+
+// The units that were ordered and received, and aren't yet used up. Units that were paid ahead of
 // their receipt take it when it comes, so it can't support another invoice too.
 pub fn Order.free(self, item: Int) -> Units {
-  max(0, min(@lines[item].units, @received(item)) - @paid(item))
+  max(0, min(@lines[item].units, @received(item)) - @used(item))
 }
 
 // A delivery is known by its day, since an order has at most one a day.
@@ -197,6 +204,11 @@ pub fn Order.is_duplicate(self, at: Int) -> Bool {
 
   delivered_on = @entries[at].invoice.delivered_on
   @entries[..at].any(earlier => earlier.invoice.delivered_on == delivered_on)
+}
+
+// How many of a held line's units have a received unit to match. Nothing on a copy does.
+pub fn Order.support(self, at: Int, item: Int) -> Units {
+  if @is_duplicate(at) { 0 } else { min(@entries[at].invoice.lines[item].units, @free(item)) }
 }
 
 pub fn Order.matches(self, invoice: Invoice, limits: Tolerances) -> Bool {
@@ -293,27 +305,24 @@ fn Order.settle(edit self, at: Int, authority: Authority, day: Day) {
   }
 
   claim every item in 0..@lines.size {
-    @entries.sum(entry => entry.paid_units(item))
-      >= (old @entries).sum(entry => entry.paid_units(item))
+    @entries.sum(entry => entry.used_units(item))
+      >= (old @entries).sum(entry => entry.used_units(item))
   }
 
   payments = List.filled_by(@lines.size, item => @payment(at, item, authority))
-  @entries[at].settlement = Settlement { day, authority, payments }
+  is_for_copy = @is_duplicate(at)
+  @entries[at].settlement = Settlement { day, authority, payments, is_for_copy }
 }
 
 fn Order.payment(self, at: Int, item: Int, authority: Authority) -> Payment {
   billed = @entries[at].invoice.lines[item]
-  supported = min(billed.units, @free(item))
+  supported = @support(at, item)
   match authority {
     :automatic(_) | :person(:pay_as_billed) => Payment { line: billed, supported }
-    :person(:pay_what_matches) if not @is_duplicate(at) => {
+    :person(:pay_what_matches) => {
       price = min(billed.price, @lines[item].price)
       Payment { line: Line { units: supported, price }, supported }
     }
-    // Nothing on a duplicate matches, so correcting one pays no more than canceling it.
-    :person(:pay_what_matches | :cancel) => Payment {
-      line: Line { ..billed, units: 0 },
-      supported: 0,
-    }
+    :person(:cancel) => Payment { line: Line { ..billed, units: 0 }, supported: 0 }
   }
 }

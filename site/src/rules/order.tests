@@ -102,15 +102,14 @@ test "a copy leaves its units to the next invoice, whatever became of the one th
   expect held(order) == [ruling is none, true, false]
 }
 
-test "a copy is paid nothing if it's corrected, and uses up units if it's paid anyway" {
-  (ruling, cents, bolts_left) =
-    each((Ruling.pay_what_matches, 0, 50), (Ruling.pay_as_billed, 60_000, 0))
+test "a copy is paid nothing if it's corrected, and uses up no units if it's paid anyway" {
+  (ruling, cents) = each((Ruling.pay_what_matches, 0), (Ruling.pay_as_billed, 60_000))
   var order = hardware()
   order.receive(receipt(100, 40), exact)
   order.bill(invoice(50, 20), exact)
   order.bill(invoice(50, 20), exact)
   order.rule(1, ruling, 4)
-  expect order.entries[1].settlement?.amount() == cents and order.free(0) == bolts_left
+  expect order.entries[1].settlement?.amount() == cents and order.free(0) == 50
 }
 
 test "a correction doesn't raise a price that was below the order's" {

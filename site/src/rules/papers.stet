@@ -27,7 +27,8 @@ pub type Authority = automatic(Tolerances) | person(Ruling)
 // `supported` is how many of the paid units were each given a received unit of their own.
 pub data Payment { line: Line, supported: Units } where supported <= line.units
 
-pub data Settlement { day: Day, authority: Authority, payments: List<Payment> }
+// `is_for_copy` is true if an earlier invoice bills for the same delivery.
+pub data Settlement { day: Day, authority: Authority, payments: List<Payment>, is_for_copy: Bool }
 
 pub fn Settlement.amount(self) -> Int { @payments.sum(payment => payment.line.amount()) }
 
@@ -51,6 +52,14 @@ pub fn Entry.paid_units(self, item: Int) -> Units {
 
   settled = @settlement else return 0
   settled.payments.get(item)?.line.units else 0
+}
+
+// What's paid on a copy buys nothing, so it uses up none of the order's units.
+pub fn Entry.used_units(self, item: Int) -> Units {
+  claim result
+    == if @settlement is some(done) and not done.is_for_copy { @paid_units(item) } else { 0 }
+
+  if @settlement?.is_for_copy == true { 0 } else { @paid_units(item) }
 }
 
 pub fn Entry.supported_units(self, item: Int) -> Units {

@@ -24,7 +24,7 @@ spec fn is_too_dear(order: Order, at: Int, item: Int, limits: Tolerances) -> Boo
 spec fn is_beyond_order(order: Order, at: Int, item: Int, limits: Tolerances) -> Bool {
   require 0 <= at < order.entries.size and 0 <= item < order.lines.size
 
-  left = order.lines[item].units - order.entries.sum(entry => entry.paid_units(item))
+  left = order.lines[item].units - order.entries.sum(entry => entry.used_units(item))
   max(0, left) * 1000 < order.entries[at].invoice.lines[item].units * (1000 - limits.quantity)
 }
 
@@ -35,6 +35,7 @@ spec fn waits_on(order: Order, at: Int, other: Int) -> Bool {
 
   entry = order.entries[other]
   took_units = entry.settlement is some(settled)
+    and not is_copy(order.entries, other)
     and any paid in settled.payments { paid.line.units > 0 }
   (other == at or took_units)
     and every receipt in order.receipts { receipt.delivered_on != entry.invoice.delivered_on }
@@ -68,7 +69,7 @@ pub fn cause_of(order: Order, at: Int, limits: Tolerances) -> Cause {
   for item, billed in order.entries[at].invoice.lines {
     agreed = order.lines[item]
     if not limits.allows_price(billed, agreed.price) { return :price }
-    unpaid = max(0, agreed.units - order.paid(item))
+    unpaid = max(0, agreed.units - order.used(item))
     if not limits.allows_quantity(billed, unpaid) { return :beyond_order }
   }
 
@@ -95,8 +96,10 @@ pub fn unreported_delivery(order: Order, at: Int) -> Day? {
     }
 
     day = entry.invoice.delivered_on
-    was_paid = entry.settlement is some(done) and done.payments.any(paid => paid.line.units > 0)
-    if (other == at or was_paid) and not order.has_receipt(day) { days.push(day) }
+    took_units = entry.settlement is some(done)
+      and not done.is_for_copy
+      and done.payments.any(paid => paid.line.units > 0)
+    if (other == at or took_units) and not order.has_receipt(day) { days.push(day) }
   }
 
   days.min()

@@ -78,3 +78,12 @@ test "an invoice for free goods takes units too, so another can wait for its rec
   order.bill(invoice(3, 50), exact)
   expect cause_of(order, 1, exact) == :no_receipt and unreported_delivery(order, 1) == 1
 }
+
+test "a copy that's paid anyway keeps no other invoice waiting for its receipt" {
+  var order = bolts()
+  order.bill(invoice(1, 50, price: 1100), exact)
+  order.bill(invoice(1, 50), exact)
+  order.rule(1, :pay_as_billed, 2)
+  order.bill(invoice(3, 50), exact)
+  expect unreported_delivery(order, 2) == 3
+}

@@ -32,13 +32,13 @@ view LineMatch(place: Place, papers: Order, item: Int) {
   entry = papers.entries[place.entry]
   agreed = papers.lines[item]
   billed = entry.invoice.lines[item]
-  supported = if entry.is_held() and not papers.is_duplicate(place.entry) {
-    min(billed.units, papers.free(item))
+  supported = if entry.is_held() {
+    papers.support(place.entry, item)
   } else {
     entry.supported_units(item)
   }
 
-  elsewhere = papers.paid(item) - entry.paid_units(item)
+  elsewhere = papers.used(item) - entry.used_units(item)
   scale = max(agreed.units, elsewhere + billed.units)
   limits = session.office.books.tolerances
 
