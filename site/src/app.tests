@@ -34,6 +34,14 @@ test "two tabs show one quarter, and only one of their clocks runs" {
   expect first.texts(css("main")) == second.texts(css("main"))
 }
 
+test "a tab that missed another's saves doesn't put the saved quarter back" {
+  tab = open_tab("/")
+  tab.store(:local, "quarter", `{"seed": 2, "today": 20, "notes": []}`, is_heard: false)
+  tab.click("Next day")
+  tab.reload()
+  expect tab.texts(date) == ["Mon, Mar 29"]
+}
+
 test "a damaged save gives a fresh quarter" {
   tab = open_tab("/")
   tab.store(:local, "quarter", `{"seed": 2, "today": 900, "notes": []}`)

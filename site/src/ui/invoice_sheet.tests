@@ -65,6 +65,18 @@ test "a payment isn't made if another tab has moved on since it was asked about"
   expect figures(tab)[3] == 0
 }
 
+// INV-4211 of the second quarter is filed in the same place as INV-4229 of the first.
+test "a payment isn't made in another quarter, whose start this tab has missed" {
+  tab = open_tab("/")
+  tab.click("Hold 4229")
+  tab.click("Pay anyway")
+  tab.store(:local, "quarter", `{"seed": 6, "today": 0, "notes": []}`, is_heard: false)
+  tab.click("Pay in full")
+  tab.reload()
+  tab.click("Hold 4211")
+  expect tab.is_visible("Pay anyway")
+}
+
 test "Call first gets a waiting hold its call, unless it's pressed again" {
   hold = example(:no_order)
   presses = each(1, 2)
