@@ -1,0 +1,51 @@
+import json
+import test_tabs { BrowserTab, css, open_tab, wait }
+
+with test_tabs
+
+// Each way that the page moves a quarter on.
+type Step = next_day | next_week | tick | apply | patience | call_first | pay_anyway | assign
+
+fn take_step(tab: BrowserTab, step: Step) {
+  match step {
+    :next_day => tab.click("Next day")
+    :next_week => tab.click("Next week")
+    :tick => {
+      tab.click("Run")
+      wait(2s)
+    }
+    :apply => {
+      tab.type("Price above the order", "20")
+      tab.click("Apply")
+    }
+    :patience => tab.type("Call once the chance is under", "80")
+    :call_first => for label in ["Hold 4229", "Call first"] { tab.click(label) }
+    :pay_anyway => for label in ["Hold 4229", "Pay anyway", "Pay in full"] { tab.click(label) }
+    :assign => {
+      tab.press_in("Move Tacoma", "space")
+      tab.press("left")
+      tab.press("space")
+    }
+  }
+}
+
+test "a step from a quarter that's out of date isn't taken, and the page catches up and says so" {
+  set_time_limit(120s)
+  step = each(Step.all)
+  newer = each(
+    Diary { today: 3 },
+    Diary { notes: [Note { day: 0, decision: :call_below(20) }] },
+    Diary { seed: 6 },
+  )
+
+  tab = open_tab("/")
+  tab.store(:local, "quarter", json.encode(newer), is_heard: false)
+  take_step(tab, step)
+  expect json.decode<Diary>(tab.stored(:local, "quarter") else "") == newer
+  expect tab.has_text(css("body"), "Another tab had changed the quarter, so nothing was done.")
+  expect not tab.has_text(css("body"), "Tolerances changed")
+
+  shown = tab.texts(css("header, .figures, .reading, .desks"))
+  tab.reload()
+  expect tab.texts(css("header, .figures, .reading, .desks")) == shown
+}
