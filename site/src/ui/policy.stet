@@ -29,7 +29,7 @@ view ToleranceForm(in_force: Tolerances) {
 
   fn apply() {
     before = session.held.size
-    session.decide(:tolerate(@draft))
+    if not session.decide(:tolerate(@draft)) { return }
     toasts.show(
       "Tolerances changed. {(before - session.held.size).with_noun("hold", "holds")} cleared."
     )

@@ -1,5 +1,6 @@
 // The quarter that the page shows, its clock, and its copy in the browser's storage.
 import storage
+import widgets/toasts
 import ../rules/ledger { Place }
 import ../office/diary { Diary, Note }
 import ../office/holds
@@ -46,14 +47,30 @@ pub fn close_invoice() { @opened = none }
 pub fn advance(days: Int) {
   for _ in 0..days { @current.finish_day() }
   if @is_over { @is_running = false }
-  day = @today
-  @saved.change(it => it.today = day)
+  save(Diary { ..@saved.value, today: @today })
 }
 
-pub fn decide(decision: Decision) {
+// Returns false if another tab had changed the quarter, in which case the decision isn't made.
+pub fn decide(decision: Decision) -> ignorable Bool {
   @current.decide(decision)
-  note = Note { day: @today, decision }
-  @saved.change(it => it.notes.push(note))
+  save(Diary { ..@saved.value, notes: @saved.value.notes + [Note { day: @today, decision }] })
+}
+
+// A tab that was frozen can miss another's saves. A step makes sense only in the quarter that it
+// was taken in, so it's then dropped, and the slot has this tab follow the other.
+fn save(next: Diary) -> ignorable Bool {
+  shown = copy @saved.value
+  is_saved = @saved.change(it => {
+    if it != shown { return false }
+    it = next
+    true
+  })
+
+  if not is_saved {
+    toasts.show("Another tab had changed the quarter, so nothing was done.", kind: :warning)
+  }
+
+  is_saved
 }
 
 pub fn start_over(with_new_mail: Bool) {

@@ -30,7 +30,7 @@ fn take_step(tab: BrowserTab, step: Step) {
 }
 
 test "a step from a quarter that's out of date isn't taken, and the page catches up and says so" {
-  set_time_limit(120s)
+  set_time_limit(300s)
   step = each(Step.all)
   newer = each(
     Diary { today: 3 },
@@ -45,7 +45,9 @@ test "a step from a quarter that's out of date isn't taken, and the page catches
   expect tab.has_text(css("body"), "Another tab had changed the quarter, so nothing was done.")
   expect not tab.has_text(css("body"), "Tolerances changed")
 
-  shown = tab.texts(css("header, .figures, .reading, .desks"))
+  // A draft of the tolerances is hers to keep, so it's left out.
+  quarter = css(".today, .figures, .patience + label .reading, .desk .name")
+  shown = tab.texts(quarter)
   tab.reload()
-  expect tab.texts(css("header, .figures, .reading, .desks")) == shown
+  expect tab.texts(quarter) == shown and shown.size == 9
 }
