@@ -147,6 +147,16 @@ test "a copy is held on arrival, though every receipt on its order is in" {
   expect outcome(quarter, 4348) == ("Mar 12", :person(:pay_what_matches), 768_400)
 }
 
+test "once a short invoice is paid anyway, the next isn't left to wait for a receipt that won't do" {
+  var quarter = Quarter(2)
+  run_until(edit quarter, "Mar 2")
+  expect call_needed_for(quarter, 4351) == :short
+  quarter.decide(:pay_anyway(place_of(quarter, 4351)))
+  papers = quarter.office.books.orders[place_of(quarter, 4352).order]
+  expect papers.entries[1].is_held() and papers.receipts.size == 1
+  expect call_needed_for(quarter, 4352) == :short
+}
+
 test "a new visitor's quarter, with no changes, has a known cost" {
   expect dollars_and_holds(played(2, office.opening_tolerances)) == (10_507, 236)
 }
