@@ -12,7 +12,7 @@ pub table Cause | label: Str          | is_waiting: Bool {
   duplicate     | "Billed twice"      | false
 }
 
-// These three are worded apart from the code below and from `Tolerances`, so as to check them.
+// These four are worded apart from the code below and from `Tolerances`, so as to check them.
 spec fn is_too_dear(order: Order, at: Int, item: Int, limits: Tolerances) -> Bool {
   require 0 <= at < order.entries.size and 0 <= item < order.lines.size
 
@@ -41,6 +41,23 @@ spec fn waits_on(order: Order, at: Int, other: Int) -> Bool {
     and every receipt in order.receipts { receipt.delivered_on != entry.invoice.delivered_on }
 }
 
+// Too few units would be left for this line, even if each receipt that it waits on came in full.
+spec fn stays_short(order: Order, at: Int, item: Int, limits: Tolerances) -> Bool {
+  require 0 <= at < order.entries.size and 0 <= item < order.lines.size
+
+  invoice = order.entries[at].invoice
+  billed = invoice.lines[item].units
+  received = order.receipts.sum(receipt => receipt.units_of(item))
+  own = if order.has_receipt(invoice.delivered_on) { 0 } else { billed }
+
+  // What was paid ahead is made good by its own receipt, and the rest is gone.
+  gone = order.entries.sum(entry => {
+    if order.has_receipt(entry.invoice.delivered_on) { entry.used_units(item) } else { 0 }
+  })
+
+  max(0, received + own - gone) * 1000 < billed * (1000 - limits.quantity)
+}
+
 // A fault that no paper could mend is named ahead of a missing receipt, since waiting is no use.
 pub fn cause_of(order: Order, at: Int, limits: Tolerances) -> Cause {
   claim (result == :duplicate) == is_copy(order.entries, at)
@@ -59,8 +76,11 @@ pub fn cause_of(order: Order, at: Int, limits: Tolerances) -> Cause {
     }
   }
 
+  // It's left to wait just when a receipt is missing, and the missing ones could be enough.
   claim if result is :no_receipt | :short {
-    (result == :no_receipt) == any other in 0..order.entries.size { waits_on(order, at, other) }
+    is_missing = any other in 0..order.entries.size { waits_on(order, at, other) }
+    is_hopeless = any item in 0..order.lines.size { stays_short(order, at, item, limits) }
+    (result == :no_receipt) == (is_missing and not is_hopeless)
   }
 
   if order.is_duplicate(at) { return :duplicate }
