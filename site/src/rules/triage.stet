@@ -1,7 +1,7 @@
 // Why an invoice is on hold, going only by the papers that the office has.
 import ./order { Order, is_copy }
 import ./papers { Day }
-import ./tolerances { Tolerances }
+import ./tolerances { Tolerances, Units }
 
 pub table Cause | label: Str          | is_waiting: Bool {
   no_order      | "No order yet"      | true
@@ -93,7 +93,24 @@ pub fn cause_of(order: Order, at: Int, limits: Tolerances) -> Cause {
     if not limits.allows_quantity(billed, unpaid) { return :beyond_order }
   }
 
-  if unreported_delivery(order, at) is none { :short } else { :no_receipt }
+  if unreported_delivery(order, at) is none { return :short }
+  for item, billed in order.entries[at].invoice.lines {
+    if not limits.allows_quantity(billed, hoped_for(order, at, item)) { return :short }
+  }
+
+  :no_receipt
+}
+
+// The units that this line would have if its own receipt came in full, and those of the invoices
+// that were paid ahead. An invoice that was paid though it was short leaves it fewer.
+fn hoped_for(order: Order, at: Int, item: Int) -> Units {
+  invoice = order.entries[at].invoice
+  own = if order.has_receipt(invoice.delivered_on) { 0 } else { invoice.lines[item].units }
+  paid_ahead = order.entries.sum(entry => {
+    if order.has_receipt(entry.invoice.delivered_on) { 0 } else { entry.used_units(item) }
+  })
+
+  max(0, order.received(item) + own + paid_ahead - order.used(item))
 }
 
 // The day of the earliest delivery whose receipt this invoice needs. That may be another invoice's

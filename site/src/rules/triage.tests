@@ -87,3 +87,13 @@ test "a copy that's paid anyway keeps no other invoice waiting for its receipt" 
   order.bill(invoice(3, 50), exact)
   expect unreported_delivery(order, 2) == 3
 }
+
+test "a shortfall that has been paid for is named before the next receipt, unless it's tolerated" {
+  (quantity, cause) = each((0, Cause.short), (99, Cause.short), (100, Cause.no_receipt))
+  var order = bolts()
+  order.receive(receipt(1, 45), exact)
+  order.bill(invoice(1, 50), exact)
+  order.rule(0, :pay_as_billed, 2)
+  order.bill(invoice(3, 50), exact)
+  expect cause_of(order, 1, Tolerances { price: 0, quantity }) == cause
+}
