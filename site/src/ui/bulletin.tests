@@ -26,6 +26,14 @@ test "the clock stops at the end, and the same quarter can be tried again" {
   expect figures(tab) == opening and tab.is_enabled("Run")
 }
 
+test "a finished quarter isn't erased by one press" {
+  tab = open_tab("/")
+  tab.store(:local, "quarter", `{"seed": 2, "today": 65, "notes": []}`)
+  tab.click(each("Try it again", "New quarter"))
+  tab.press("escape")
+  expect tab.texts(css(".result h2")) == ["The quarter cost $10,507"]
+}
+
 test "starting over asks first, and new invoices last over a reload" {
   tab = open_tab("/")
   opening = tab.texts(css(".figures"))
