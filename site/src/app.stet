@@ -27,6 +27,9 @@ claim before Quarter.decide(_, decision) {
 
 claim never uses Quarter.decide except [session.decide, Diary.replay]
 
+// Nothing erases her quarter until she has confirmed it.
+claim before session.start_over(_) { dialog.confirm returned true }
+
 view Page() {
   <Masthead/>
   <main>
