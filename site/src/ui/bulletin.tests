@@ -23,6 +23,7 @@ test "the clock stops at the end, and the same quarter can be tried again" {
   // Each of the three figures is rounded to a dollar by itself.
   expect (numbers(tab, ".result h2")[0] - figures(tab)[2..].sum()).abs() <= 1
   tab.click("Try it again")
+  tab.click("Go back")
   expect figures(tab) == opening and tab.is_enabled("Run")
 }
 

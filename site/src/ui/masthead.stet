@@ -56,12 +56,12 @@ view ClockButtons() {
 view StartOver() {
   <menus.Menu class="ghost icon start-over" aria-label="Start over" data-tip="Start over">
     view label() { <Icon name={icons.rotate_ccw}/> }
-    <menus.MenuItem on.click={start_over(false)}>"With the same invoices"</menus.MenuItem>
-    <menus.MenuItem on.click={start_over(true)}>"With new invoices"</menus.MenuItem>
+    <menus.MenuItem on.click={ask_to_start_over(false)}>"With the same invoices"</menus.MenuItem>
+    <menus.MenuItem on.click={ask_to_start_over(true)}>"With new invoices"</menus.MenuItem>
   </menus.Menu>
 }
 
-action start_over(with_new_mail: Bool) {
+pub action ask_to_start_over(with_new_mail: Bool) {
   skip if running
 
   detail = "Your decisions and results so far will be lost."
