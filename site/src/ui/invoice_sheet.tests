@@ -1,6 +1,7 @@
 import test_tabs { css, open_tab, wait }
 import ../office/diary { Diary }
 import ../rules/triage { Cause }
+import ../world/calendar
 import ./reading { figures }
 
 with test_tabs
@@ -102,4 +103,20 @@ test "a saved quarter's loose tolerances leave a copy on hold, until it's paid a
   tab.click("Pay in full")
   expect tab.texts(css(".verdict strong")) == ["Paid anyway"]
   expect tab.texts(css(".verdict p"))[0] == "$7,308.00 was paid on Mar 16, on your say-so."
+}
+
+test "a hold that waits for another delivery's receipt says which" {
+  seen = Diary {}.replay().office
+  hold = holds.all(seen).first_where(hold => {
+    delivered_on = seen.books.entry(hold.place).invoice.delivered_on
+    hold.cause == :no_receipt and seen.books.orders[hold.place.order].has_receipt(delivered_on)
+  }) else panic("every hold waits for its own receipt")
+
+  papers = seen.books.orders[hold.place.order]
+  missing_on = papers.entries[0].invoice.delivered_on
+  expect not papers.has_receipt(missing_on)
+
+  tab = open_tab("/")
+  tab.click("Hold {hold.number}")
+  expect tab.has_text(css(".verdict"), "hasn't reported the {calendar.date(missing_on)} delivery.")
 }
