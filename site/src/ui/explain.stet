@@ -11,7 +11,8 @@ pub fn cause(hold: Hold) -> Text {
     :no_order => "After {waited}, Purchasing hasn't put the order on file."
     :no_receipt => "After {waited}, {hold.site.label} hasn't reported the delivery."
     :price => "The price is further above the order's than the tolerance allows."
-    :short => "{hold.site.label} has reported a short delivery on this order, so too few units are left."
+    :short =>
+      "{hold.site.label} has reported a short delivery on this order, so too few units are left."
     :beyond_order => "It bills for more units than are left unpaid on the order."
     :duplicate => "An earlier invoice bills for the same delivery."
   }

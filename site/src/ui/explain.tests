@@ -1,3 +1,5 @@
+import ../office/diary { Diary }
+
 test "a discount is described by when the invoice was settled" {
   offer = Offer { cents: 2000, last_day: 4 }
   expect discount(offer, none, 4) == "The $20 discount lasts through Mar 5."
@@ -12,4 +14,16 @@ test "the odds give the history behind them" {
   learned.learn(:lost)
   expect odds(Forecast { waited: 1, chance: 50, expected_on: 3 }, learned)
     == "Lately, 2 of 3 still missing by now came without a call, so the console gives it a cautious 50%, probably by Mar 4."
+}
+
+test "a wait for a receipt names a delivery that was made that long ago, and has none" (seed: u32) {
+  seen = Diary { seed, today: 3 }.replay().office
+  for hold in holds.all(seen).filter(hold => hold.cause == :no_receipt) {
+    told = cause(hold)
+    expect seen.deals[hold.place.order].deliveries.any(delivery => {
+      not seen.has_receipt(hold.place.order, delivery)
+        and told.starts_with("After {words.days(seen.today - delivery.day)},")
+        and told.ends_with("the {calendar.date(delivery.day)} delivery.")
+    })
+  }
 }
