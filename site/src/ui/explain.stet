@@ -5,11 +5,16 @@ import ../rules/papers { Day, Settlement }
 import ../world/calendar
 import ./words { dollars, percent }
 
-pub fn cause(hold: Hold) -> Text {
-  waited = words.days(hold.forecast?.waited else 0)
+pub fn cause(hold: Hold, today: Day) -> Text {
+  days = hold.forecast?.waited else 0
+  waited = words.days(days)
   match hold.cause {
     :no_order => "After {waited}, Purchasing hasn't put the order on file."
-    :no_receipt => "After {waited}, {hold.site.label} hasn't reported the delivery."
+    // It may be another invoice's delivery, if that one has taken this one's units.
+    :no_receipt => {
+      delivered = calendar.date(today - days)
+      "After {waited}, {hold.site.label} hasn't reported the {delivered} delivery."
+    }
     :price => "The price is further above the order's than the tolerance allows."
     :short =>
       "{hold.site.label} has reported a short delivery on this order, so too few units are left."

@@ -19,7 +19,7 @@ test "the odds give the history behind them" {
 test "a wait for a receipt names a delivery that was made that long ago, and has none" (seed: u32) {
   seen = Diary { seed, today: 3 }.replay().office
   for hold in holds.all(seen).filter(hold => hold.cause == :no_receipt) {
-    told = cause(hold)
+    told = cause(hold, seen.today)
     expect seen.deals[hold.place.order].deliveries.any(delivery => {
       not seen.has_receipt(hold.place.order, delivery)
         and told.starts_with("After {words.days(seen.today - delivery.day)},")

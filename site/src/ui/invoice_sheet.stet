@@ -60,7 +60,7 @@ view Verdict(place: Place) {
         if hold.needs_call { "Needs a call" } else { "Likely to clear alone" }
       </strong>
       <p>
-        {explain.cause(hold)}
+        {explain.cause(hold, session.today)}
         if hold.forecast is some(forecast) {
           " {explain.odds(forecast, session.office.lag(hold.site))}"
         }
