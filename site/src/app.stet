@@ -1,8 +1,11 @@
 import widgets/dialog
 import widgets/toasts
 import widgets/tooltips
+import ./office/calls
 import ./office/diary { Diary }
+import ./office/preview
 import ./office/quarter { Quarter }
+import ./rules/ledger { Ledger }
 import ./ui/bulletin { Bulletin }
 import ./ui/policy { Policy }
 import ./ui/cost_chart { CostChart }
@@ -26,6 +29,12 @@ claim before Quarter.decide(_, decision) {
 }
 
 claim never uses Quarter.decide except [session.decide, Diary.replay]
+
+// It takes a clerk's call or her decision to settle a hold that doesn't match. It takes her
+// decision to change the tolerances, even for a moment, apart from on the preview's own copy of the
+// books.
+claim never uses Ledger.rule except [calls.make_todays, Quarter.decide]
+claim never uses Ledger.set_tolerances except [preview.release, Quarter.decide]
 
 // Nothing erases her quarter until she has confirmed it.
 claim before session.start_over(_) { dialog.confirm returned true }

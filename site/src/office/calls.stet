@@ -35,6 +35,9 @@ pub fn make_todays(edit office: Office) {
   claim before Ledger.rule(ruling: chosen) { chosen != :pay_as_billed }
   claim is_routine(old office, office)
 
+  // A clerk settles a hold only by a call about it.
+  claim never uses Ledger.rule except [investigate]
+
   // Clerks chase only the holds that need a call, and those that the team leader asks them to.
   claim before investigate(asking, hold) {
     asking.books.is_held(hold.place)
