@@ -1,5 +1,16 @@
 // Helpers that read figures back from the page.
-import test_tabs { BrowserTab, css }
+import json
+import test_tabs { BrowserTab, css, open_blank_tab, role, wait }
+import ../office/diary { Diary }
+
+pub fn open_quarter(kept: Diary) -> BrowserTab { open_saved(json.encode(kept)) }
+
+pub fn open_saved(text: Str) -> BrowserTab {
+  tab = open_blank_tab()
+  tab.store(:local, "quarter", text)
+  tab.visit("/")
+  tab
+}
 
 pub fn number_in(text: Str) -> Int {
   var digits = ""
@@ -16,3 +27,11 @@ pub fn numbers(tab: BrowserTab, selector: Str) -> List<Int> {
 
 // The holds that need a call, those likely to clear, missed discounts and overpayments.
 pub fn figures(tab: BrowserTab) -> List<Int> { numbers(tab, ".figure") }
+
+// Narrows the Settled table to one invoice, and returns the cells of its row.
+pub fn find_settled(tab: BrowserTab, number: Int) -> List<Text> {
+  tab.click(role(:tab, "Settled"))
+  tab.type(css("input[type=search]"), "{number}")
+  wait(1s)
+  tab.texts(css("tbody tr > *"))
+}

@@ -1,0 +1,77 @@
+// What the Settled table and an invoice's sheet say was paid.
+import test_tabs { BrowserTab, css, open_tab }
+import ../office/diary { Diary }
+import ./reading { figures, find_settled, open_quarter }
+
+with test_tabs
+
+const sentences = css(".verdict p")
+
+const matched =
+  "Every line was within the tolerances then in force: 0.3% on price and 0.0% on units."
+
+fn open_sheet(tab: BrowserTab, number: Int) { tab.click(css("tbody .link", text: "INV-{number}")) }
+
+test "an earned discount is taken off what's paid" {
+  tab = open_tab("/")
+  expect find_settled(tab, 4317)[5..] == ["$7,386", "$228", "$0", "$0"]
+  expect tab.texts(css("thead th"))[5..8] == ["Paid", "Discount earned", "Discount missed"]
+  open_sheet(tab, 4317)
+  expect tab.texts(sentences) == [
+    "$7,385.58 was paid on Mar 1. {matched}",
+    "It was settled for $7,614.00, less the $228.42 discount that was earned.",
+  ]
+}
+
+test "a discount is earned on its last day, and is rounded down to the cent" {
+  tab = open_quarter(Diary { today: 1 })
+  expect find_settled(tab, 4146)[5..8] == ["$4,433", "$137", "$0"]
+  open_sheet(tab, 4146)
+  expect tab.texts(sentences) == [
+    "$4,432.52 was paid on Mar 1. {matched}",
+    "It was settled for $4,569.60, less the $137.08 discount that was earned.",
+  ]
+}
+
+test "a corrected invoice earns a share of the corrected sum" {
+  tab = open_quarter(Diary { today: 39 })
+  expect tab.texts(css(".calls li")).has("INV-4765 corrected by $691")
+  expect find_settled(tab, 4765)[5..8] == ["$3,819", "$118", "$0"]
+  open_sheet(tab, 4765)
+  expect tab.texts(sentences) == [
+    "$3,818.70 was paid on Apr 22, once a clerk had the supplier correct it.",
+    "It was settled for $3,936.80, less the $118.10 discount that was earned.",
+  ]
+}
+
+test "an invoice that's corrected too late earns nothing, and misses a share of what it billed" {
+  tab = open_tab("/")
+  for label in ["Hold 4113", "Call first", "Close", "Next day"] { tab.click(label) }
+  expect find_settled(tab, 4113)[5..8] == ["$3,418", "$0", "$69"]
+  open_sheet(tab, 4113)
+  expect tab.texts(sentences) == [
+    "$3,417.60 was paid on Mar 1, once a clerk had the supplier correct it.",
+    "The $69 discount was missed after Feb 26.",
+  ]
+}
+
+test "paying anyway earns the discount, and the overpayment is counted before it" {
+  tab = open_tab("/")
+  for label in ["Hold 4167", "Pay anyway", "Pay in full"] { tab.click(label) }
+  expect tab.texts(sentences) == [
+    "$5,437.75 was paid on Mar 1, on your say-so.",
+    "It was settled for $5,548.72, less the $110.97 discount that was earned.",
+  ]
+
+  tab.click("Close")
+  expect figures(tab)[3] == 59
+}
+
+test "a copy that's paid anyway earns nothing" {
+  tab = open_quarter(Diary { seed: 6, today: 11 })
+  for label in ["Hold 4378", "Pay anyway", "Pay in full"] { tab.click(label) }
+  expect tab.texts(sentences)
+    == ["$7,308.00 was paid on Mar 16, on your say-so.", "There's no discount to earn on it."]
+  tab.click("Close")
+  expect find_settled(tab, 4378)[5..8] == ["$7,308", "$0", "$0"]
+}
