@@ -1,7 +1,11 @@
 // What the Settled table and an invoice's sheet say was paid.
 import test_tabs { BrowserTab, css, open_tab }
-import ../office/diary { Diary }
-import ./reading { figures, find_settled, open_quarter }
+import ../office/diary { Diary, Note, QuarterDay }
+import ../office/office { Office }
+import ../rules/ledger { Place }
+import ./reading { figures, find_settled, number_in, open_quarter }
+import ./rows
+import ./words { dollars, exact_dollars }
 
 with test_tabs
 
@@ -74,4 +78,75 @@ test "a copy that's paid anyway earns nothing" {
     == ["$7,308.00 was paid on Mar 16, on your say-so.", "There's no discount to earn on it."]
   tab.click("Close")
   expect find_settled(tab, 4378)[5..8] == ["$7,308", "$0", "$0"]
+}
+
+// A settled invoice's sums in cents, worked out from its papers and the supplier's terms alone.
+data Sums { settled: Int, earned: Int, missed: Int }
+
+fn model(seen: Office, place: Place) -> Sums {
+  entries = seen.books.orders[place.order].entries
+  invoice = entries[place.entry].invoice
+  done = entries[place.entry].settlement else panic("it's still on hold")
+  terms = seen.deals[place.order].supplier
+  is_copy = entries[..place.entry].any(other => other.invoice.delivered_on == invoice.delivered_on)
+  percent = if is_copy { 0 } else { terms.discount }
+  billed = invoice.lines.sum(line => line.units * line.price)
+  settled = done.payments.sum(paid => paid.line.units * paid.line.price)
+  if done.day - invoice.arrived_on <= terms.days {
+    Sums { settled, earned: settled * percent / 100, missed: 0 }
+  } else {
+    Sums { settled, earned: 0, missed: billed * percent / 100 }
+  }
+}
+
+// A quarter on whose first morning every copy and every third hold was paid anyway.
+fn hasty_quarter(seed: u32, today: QuarterDay) -> Diary {
+  books = Diary { seed }.replay().office.books
+  var notes = List<Note>()
+  for at, place in books.holds() {
+    if at % 3 == 0 or books.orders[place.order].is_duplicate(place.entry) {
+      notes.push(Note { day: 0, decision: :pay_anyway(place) })
+    }
+  }
+
+  Diary { seed, today, notes }
+}
+
+test "however an invoice is settled, its row has what was really paid" (seed: u32) {
+  seen = hasty_quarter(seed, 2).replay().office
+  for row in rows.settled(seen) {
+    sums = model(seen, Place { order: row.order, entry: row.entry })
+    expect row.paid == sums.settled - sums.earned and row.missed == sums.missed
+  }
+}
+
+test "the table and the sheet agree with the model, for each way that an invoice can end" {
+  set_time_limit(120s)
+
+  // Between them, these have every outcome, discounts both earned and missed, and a paid copy.
+  (kept, kinds) = each((hasty_quarter(6, 15), 6), (Diary { today: 64 }, 4))
+  seen = kept.replay().office
+  tab = open_quarter(kept)
+  var kinds_read = Set<(Text, Bool, Bool)>()
+  for row in rows.settled(seen) {
+    sums = model(seen, Place { order: row.order, entry: row.entry })
+    kind = (row.outcome, sums.earned > 0, sums.missed > 0)
+    if kinds_read.has(kind) { continue }
+    kinds_read.add(kind)
+
+    paid = sums.settled - sums.earned
+    number = number_in(row.invoice)
+    expect find_settled(tab, number)[5..8]
+      == [dollars(paid), dollars(sums.earned), dollars(sums.missed)]
+    open_sheet(tab, number)
+    told = tab.texts(sentences)
+    expect told[0].starts_with("{exact_dollars(paid)} was paid") or row.outcome == "Canceled"
+    expect told[1].contains("was missed") == (sums.missed > 0)
+    expect told[1].contains("was earned") == (sums.earned > 0)
+    both_sums = "for {exact_dollars(sums.settled)}, less the {exact_dollars(sums.earned)} discount"
+    expect told[1].contains(both_sums) == (sums.earned > 0)
+    tab.click("Close")
+  }
+
+  expect kinds_read.size == kinds
 }
