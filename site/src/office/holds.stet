@@ -74,12 +74,17 @@ pub fn assess(office: Office, place: Place) -> Hold {
   }
 }
 
-// Nothing is owed on a second copy of an invoice, so it has no discount to lose.
+// What's at stake on an invoice, or was missed, is a share of the sum billed.
 pub fn offer_on(office: Office, place: Place) -> Offer {
+  offer_for(office, place, office.books.entry(place).invoice.amount())
+}
+
+// The discount for settling an invoice for `sum`. Nothing is owed on a second copy, so it has none.
+pub fn offer_for(office: Office, place: Place, sum: Int) -> Offer {
   supplier = office.deals[place.order].supplier
   invoice = office.books.entry(place).invoice
   is_owed = not office.books.orders[place.order].is_duplicate(place.entry)
-  cents = if is_owed { invoice.amount() * supplier.discount / 100 } else { 0 }
+  cents = if is_owed { sum * supplier.discount / 100 } else { 0 }
   Offer { cents, last_day: invoice.arrived_on + supplier.days }
 }
 

@@ -1,9 +1,10 @@
 // Says in plain words why an invoice is on hold, or how it was settled.
 import ../office/holds { Forecast, Hold, Offer }
+import ../office/payouts { Payout }
 import ../rules/lag { Lag }
-import ../rules/papers { Day, Settlement }
+import ../rules/papers { Authority, Day }
 import ../world/calendar
-import ./words { dollars, percent }
+import ./words { dollars, exact_dollars, percent }
 
 pub fn cause(hold: Hold, today: Day) -> Text {
   days = hold.forecast?.waited else 0
@@ -32,23 +33,33 @@ pub fn odds(forecast: Forecast, learned: Lag) -> Text {
   "{history}, so the console gives it a cautious {forecast.chance}%, probably by {calendar.date(expected_on)}."
 }
 
-pub fn settlement(settled: Settlement) -> Text {
-  paid = "{words.exact_dollars(settled.amount())} was paid on {calendar.date(settled.day)}"
-  match settled.authority {
+pub fn settlement(authority: Authority, payout: Payout) -> Text {
+  paid = "{exact_dollars(payout.paid)} was paid on {calendar.date(payout.day)}"
+  match authority {
     :automatic(limits) => {
       in_force = "{percent(limits.price)} on price and {percent(limits.quantity)} on units"
       "{paid}. Every line was within the tolerances then in force: {in_force}."
     }
     :person(:pay_as_billed) => "{paid}, on your say-so."
     :person(:pay_what_matches) => "{paid}, once a clerk had the supplier correct it."
-    :person(:cancel) => "A clerk had the supplier cancel it on {calendar.date(settled.day)}."
+    :person(:cancel) => "A clerk had the supplier cancel it on {calendar.date(payout.day)}."
   }
 }
 
-pub fn discount(offer: Offer, settled_on: Day?, today: Day) -> Text {
-  if offer.cents == 0 { return "There's no discount to earn on it." }
+// `payout` is none while the invoice is on hold.
+pub fn discount(offer: Offer, payout: Payout?, today: Day) -> Text {
   subject = "The {dollars(offer.cents)} discount"
   last_day = calendar.date(offer.last_day)
-  if (settled_on else today) > offer.last_day { return "{subject} was missed after {last_day}." }
-  if settled_on is none { "{subject} lasts through {last_day}." } else { "{subject} was earned." }
+  if offer.cents > 0 and (payout?.day else today) > offer.last_day {
+    return "{subject} was missed after {last_day}."
+  }
+
+  match payout {
+    none if offer.cents > 0 => "{subject} lasts through {last_day}."
+    some(made) if made.earned > 0 => {
+      earned = exact_dollars(made.earned)
+      "It was settled for {exact_dollars(made.settled)}, less the {earned} discount that was earned."
+    }
+    else => "There's no discount to earn on it."
+  }
 }

@@ -2,6 +2,7 @@
 import icons { Icon }
 import widgets/dialog
 import ../office/holds { Hold }
+import ../office/payouts
 import ../rules/ledger { Place }
 import ./evidence { Evidence }
 import ./explain
@@ -44,13 +45,13 @@ pub view InvoiceSheet(place: Place) {
 
 view Verdict(place: Place) {
   live settlement = session.office.books.entry(place).settlement
-  live discount =
-    explain.discount(holds.offer_on(session.office, place), @settlement?.day, session.today)
+  live payout = payouts.payout_on(session.office, place)
+  live discount = explain.discount(holds.offer_on(session.office, place), @payout, session.today)
 
-  if @settlement is some(settled) {
+  if @settlement is some(settled) and @payout is some(payout) {
     <div class="verdict">
       <strong>{words.outcome(settled.authority)}</strong>
-      <p>{explain.settlement(settled)}</p>
+      <p>{explain.settlement(settled.authority, payout)}</p>
       <p>{@discount}</p>
     </div>
   } else {

@@ -116,7 +116,8 @@ test "however an invoice is settled, its row has what was really paid" (seed: u3
   seen = hasty_quarter(seed, 2).replay().office
   for row in rows.settled(seen) {
     sums = model(seen, Place { order: row.order, entry: row.entry })
-    expect row.paid == sums.settled - sums.earned and row.missed == sums.missed
+    expect row.paid == sums.settled - sums.earned
+    expect row.earned == sums.earned and row.missed == sums.missed
   }
 }
 

@@ -108,6 +108,7 @@ view SettledTable() {
     figure("day", "Settled on"),
     figure("days_held", "Days held"),
     figure("paid", "Paid"),
+    figure("earned", "Discount earned"),
     figure("missed", "Discount missed"),
     figure("overpriced", "Above order"),
   ]
@@ -125,6 +126,7 @@ view SettledTable() {
         "invoice" => <InvoiceLink place={Place { order: row.order, entry: row.entry }}/>
         "day" => "{calendar.date(row.day)}"
         "paid" => "{dollars(row.paid)}"
+        "earned" => "{dollars(row.earned)}"
         "missed" => "{dollars(row.missed)}"
         "overpriced" => "{dollars(row.overpriced)}"
         else => "{@table.cell_text(row, field)}"

@@ -2,7 +2,7 @@ import json
 import test_tabs { BrowserTab, css, open_tab, role }
 import ../office/diary { Diary, Note }
 import ../office/holds
-import ./reading { figures, numbers }
+import ./reading { figures, find_settled, numbers }
 
 with test_tabs
 
@@ -43,9 +43,11 @@ test "a settled invoice shows the tolerances that it cleared under, not today's"
   tab.type("Price above the order", "0")
   tab.click("Apply")
   tab.click(role(:tab, "Settled"))
-  invoice = seen.books.entry(first_place(tab, seen.books)).invoice
+  place = first_place(tab, seen.books)
+  invoice = seen.books.entry(place).invoice
+  earned = invoice.amount() * seen.deals[place.order].supplier.discount / 100
   expect tab.texts(css("tbody tr > *"))[2..6]
-    == ["Matched", "Mar 1", "{-invoice.arrived_on}", dollars(invoice.amount())]
+    == ["Matched", "Mar 1", "{-invoice.arrived_on}", dollars(invoice.amount() - earned)]
   tab.click("INV-{invoice.number}")
   expect tab.has_text(css(".verdict"), "then in force: 0.3% on price and 0.0% on units")
 }
@@ -74,12 +76,9 @@ test "an invoice that was paid late and dear can be found, with what each fault 
 
   tab = open_tab("/")
   for label in ["Hold {late.number}", "Pay anyway", "Pay in full", "Close"] { tab.click(label) }
-  tab.click(role(:tab, "Settled"))
-  tab.type(css("input[type=search]"), "{late.number}")
-  test_tabs.wait(1s)
   missed = late.amount * deal.supplier.discount / 100
-  expect tab.texts(css("tbody tr > *"))[5..]
-    == [dollars(late.amount), dollars(missed), dollars(late.amount - fair)]
+  expect find_settled(tab, late.number)[5..]
+    == [dollars(late.amount), "$0", dollars(missed), dollars(late.amount - fair)]
 }
 
 test "a hold that's to be called first is marked, and heads the list" {

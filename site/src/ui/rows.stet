@@ -4,6 +4,7 @@ import ../office/calls
 import ../office/costs
 import ../office/holds { Hold }
 import ../office/office { Office }
+import ../office/payouts
 import ../rules/ledger { Place }
 import ../rules/papers { Day }
 import ./words
@@ -36,6 +37,7 @@ pub data SettledRow {
   day: Day,
   days_held: Int,
   paid: Int,
+  earned: Int,
   missed: Int,
   overpriced: Int,
 }
@@ -80,6 +82,7 @@ pub fn settled(office: Office) -> List<SettledRow> {
 fn settled_row(office: Office, place: Place) -> SettledRow {
   entry = office.books.entry(place)
   done = entry.settlement else panic("the invoice is still on hold")
+  payout = payouts.payout_on(office, place) else panic("a settled invoice has a payout")
   SettledRow {
     order: place.order,
     entry: place.entry,
@@ -88,7 +91,8 @@ fn settled_row(office: Office, place: Place) -> SettledRow {
     outcome: words.outcome(done.authority),
     day: done.day,
     days_held: done.day - entry.invoice.arrived_on,
-    paid: done.amount(),
+    paid: payout.paid,
+    earned: payout.earned,
     missed: costs.missed_discount(office, place),
     overpriced: costs.paid_above_order(office, place),
   }
