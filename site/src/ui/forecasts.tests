@@ -1,5 +1,8 @@
 // What the page says that a chance is a chance of, and what it leaves out.
 import test_tabs { css, open_tab, role }
+import ../office/diary { Diary }
+import ../office/holds
+import ./reading { open_quarter }
 
 with test_tabs
 
@@ -29,4 +32,41 @@ test "the table says that its chance is the paper's" {
   tab = open_tab("/")
   tab.click(role(:tab, "Likely to clear alone"))
   expect tab.texts(css("thead th"))[4] == "Chance paper comes"
+}
+
+test "every hold's sheet says which paper its chance is of, and just the caveats that apply" {
+  set_time_limit(120s)
+  kept = each(Diary {}, Diary { seed: 6, today: 11 })
+  seen = kept.replay().office
+  tab = open_quarter(kept)
+  for hold in holds.all(seen) {
+    // A crowded lane has no room for every mark.
+    if not tab.is_visible("Hold {hold.number}") { continue }
+    tab.click("Hold {hold.number}")
+    told = tab.texts(verdict)[0]
+    tab.click("Close")
+
+    papers = seen.books.orders[hold.place.order]
+    paper = if papers.filed_on is none { "order" } else { "receipt" }
+    if told.has('%') {
+      chance = hold.forecast?.chance else panic("a hold with no forecast was given a chance")
+      expect told.contains(" {chance}% chance that the {paper} comes without a call")
+    }
+
+    expect told.contains(unchecked) == (hold.cause == :no_order)
+
+    var named: Int? = none, deliveries = Set<Int>()
+    for entry in papers.entries[..hold.place.entry] {
+      is_real = not deliveries.has(entry.invoice.delivered_on)
+      deliveries.add(entry.invoice.delivered_on)
+      if hold.cause == :no_receipt and is_real and entry.is_held() {
+        named = named else entry.invoice.number
+      }
+    }
+
+    expect told.contains("also on hold") == (named is not none)
+    if named is some(number) {
+      expect told.contains("INV-{number} is also on hold, and may take those units first.")
+    }
+  }
 }
