@@ -141,3 +141,23 @@ pub fn unreported_delivery(order: Order, at: Int) -> Day? {
 
   days.min()
 }
+
+// The earliest invoice that's on hold ahead of this one, and so may take a receipt's units first.
+pub fn held_ahead(order: Order, at: Int) -> Int? {
+  require 0 <= at < order.entries.size
+
+  // The harm: she's never told that a copy, a settled invoice or a later one is in the way.
+  claim if result is some(named) {
+    0 <= named < at and order.entries[named].is_held() and not is_copy(order.entries, named)
+  }
+
+  claim every passed in 0..(result else at) {
+    not order.entries[passed].is_held() or is_copy(order.entries, passed)
+  }
+
+  for earlier in 0..at {
+    if order.entries[earlier].is_held() and not order.is_duplicate(earlier) { return earlier }
+  }
+
+  none
+}

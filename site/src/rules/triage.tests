@@ -97,3 +97,11 @@ test "a shortfall that has been paid for is named before the next receipt, unles
   order.bill(invoice(3, 50), exact)
   expect cause_of(order, 1, Tolerances { price: 0, quantity }) == cause
 }
+
+test "the hold ahead is the earliest, and is never a copy or an invoice that's settled" {
+  var order = bolts()
+  for day in [1, 1, 2, 3, 4] { order.bill(invoice(day, 20), exact) }
+  expect held_ahead(order, 0) is none and held_ahead(order, 4) == 0
+  order.rule(0, :pay_as_billed, 5)
+  expect held_ahead(order, 2) is none and held_ahead(order, 4) == 2
+}

@@ -2,7 +2,9 @@
 import ../office/holds { Forecast, Hold, Offer }
 import ../office/payouts { Payout }
 import ../rules/lag { Lag }
+import ../rules/order { Order }
 import ../rules/papers { Authority, Day }
+import ../rules/triage { Cause }
 import ../world/calendar
 import ./words { dollars, exact_dollars, percent }
 
@@ -24,13 +26,27 @@ pub fn cause(hold: Hold, today: Day) -> Text {
   }
 }
 
-pub fn odds(forecast: Forecast, learned: Lag) -> Text {
+pub fn odds(forecast: Forecast, held_for: Cause, learned: Lag) -> Text {
   expected_on =
     forecast.expected_on else return "None of its recent reports came this late unprompted."
   came = learned.came_after(forecast.waited)
   history =
     "Lately, {came} of {came + learned.count(:lost)} still missing by now came without a call"
-  "{history}, so the console gives it a cautious {forecast.chance}%, probably by {calendar.date(expected_on)}."
+  paper = if held_for == :no_order { "order" } else { "receipt" }
+  chance = "a cautious {forecast.chance}% chance that the {paper} comes without a call"
+  "{history}. The console gives {chance}, probably by {calendar.date(expected_on)}."
+}
+
+// What may keep an invoice on hold even if the paper that it's waiting for does come.
+pub fn caveat(hold: Hold, papers: Order) -> Text? {
+  match hold.cause {
+    :no_order => "Its prices can't be checked until the order is on file."
+    :no_receipt => {
+      ahead = papers.entries[try triage.held_ahead(papers, hold.place.entry)]
+      "INV-{ahead.invoice.number} is also on hold, and may take those units first."
+    }
+    else => none
+  }
 }
 
 pub fn settlement(authority: Authority, payout: Payout) -> Text {

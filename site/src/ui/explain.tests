@@ -20,8 +20,8 @@ test "the odds give the history behind them" {
   var learned = Lag()
   for days in [1, 3, 3] { learned.learn(:took(days)) }
   learned.learn(:lost)
-  expect odds(Forecast { waited: 1, chance: 50, expected_on: 3 }, learned)
-    == "Lately, 2 of 3 still missing by now came without a call, so the console gives it a cautious 50%, probably by Mar 4."
+  expect odds(Forecast { waited: 1, chance: 50, expected_on: 3 }, :no_receipt, learned)
+    == "Lately, 2 of 3 still missing by now came without a call. The console gives a cautious 50% chance that the receipt comes without a call, probably by Mar 4."
 }
 
 test "a wait for a receipt names a delivery that was made that long ago, and has none" (seed: u32) {

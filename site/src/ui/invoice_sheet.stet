@@ -63,8 +63,9 @@ view Verdict(place: Place) {
       <p>
         {explain.cause(hold, session.today)}
         if hold.forecast is some(forecast) {
-          " {explain.odds(forecast, session.office.lag(hold.site))}"
+          " {explain.odds(forecast, hold.cause, session.office.lag(hold.site))}"
         }
+        if explain.caveat(hold, session.office.books.orders[place.order]) is some(caveat) { " {caveat}" }
       </p>
       <p>{@discount}</p>
       if not session.is_over { <Choices hold={hold}/> }

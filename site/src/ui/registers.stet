@@ -56,7 +56,7 @@ fn hold_columns(register: Register) -> List<Column> {
     column("site", "Site", filter: true),
     column("cause", "Held for", filter: true),
     column("clerk", "Clerk", hidden: register == :likely),
-    Column { ..figure("chance", "Chance"), hidden: register == :calls },
+    Column { ..figure("chance", "Chance paper comes"), hidden: register == :calls },
     Column { ..figure("expected_on", "Expected by"), hidden: register == :calls },
     figure("amount", "Amount"),
     figure("discount", "Discount"),
