@@ -4,9 +4,9 @@ import test_tabs { BrowserTab, css, open_tab, wait }
 with test_tabs
 
 // Each way that the page moves a quarter on.
-type Step = next_day | next_week | tick | apply | patience | call_first | pay_anyway | assign
+pub type Step = next_day | next_week | tick | apply | patience | call_first | pay_anyway | assign
 
-fn take_step(tab: BrowserTab, step: Step) {
+pub fn take_step(tab: BrowserTab, step: Step) {
   match step {
     :next_day => tab.click("Next day")
     :next_week => tab.click("Next week")

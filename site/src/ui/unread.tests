@@ -1,6 +1,7 @@
 // What happens to a save that can't be read.
 import test_tabs { css, open_tab }
 import ./reading { open_saved }
+import ./session { Step, take_step }
 
 with test_tabs
 
@@ -19,4 +20,67 @@ test "an unreadable save is announced until the first step, and its text is kept
 
 test "a new visitor isn't told that a save was lost" {
   expect not open_tab("/").has_text(css("main"), notice)
+}
+
+test "whatever is wrong with a save, she's told, and reading on doesn't lose its text" {
+  damaged = each(
+    "",
+    "null",
+    cut_short,
+    `{"seed": "six"}`,
+    `{"seed": 6, "today": 900}`,
+    `{"seed": 6, "notes": [{"day": 0, "decision": "resign"}]}`,
+  )
+
+  tab = open_saved(damaged)
+  for label in ["Hold 4229", "Close"] { tab.click(label) }
+  tab.type("Price above the order", "20")
+  expect tab.has_text(css("main"), notice)
+  tab.reload()
+  expect tab.has_text(css("main"), notice) and tab.stored(:local, "quarter") == damaged
+}
+
+test "every step and decision ends the notice, and keeps the unread text" {
+  set_time_limit(120s)
+  tab = open_saved(cut_short)
+  expect tab.has_text(css("main"), notice)
+  take_step(tab, each(Step.all))
+  expect not tab.has_text(css("main"), notice)
+  expect tab.stored(:local, "quarter.unread") == cut_short
+}
+
+test "starting over ends the notice, and keeps the unread text" {
+  // Going back to the same first morning changes nothing, so nothing is saved over the text.
+  (choice, key) =
+    each(("With the same invoices", "quarter"), ("With new invoices", "quarter.unread"))
+  tab = open_saved(cut_short)
+  for label in ["Start over", choice, "Go back"] { tab.click(label) }
+  expect not tab.has_text(css("main"), notice) and tab.stored(:local, key) == cut_short
+}
+
+test "a step ends the notice even if it can't be saved" {
+  tab = open_saved(cut_short)
+  tab.set_storage_full(true)
+  tab.click("Next day")
+  expect tab.texts(css(".today strong")) == ["Tue, Mar 2"] and not tab.has_text(css("main"), notice)
+  tab.set_storage_full(false)
+  tab.click("Next day")
+  expect tab.stored(:local, "quarter.unread") == cut_short
+}
+
+test "a tab that still has her quarter when the save is damaged doesn't call it a new one" {
+  tab = open_saved(`{"seed": 6, "today": 4}`)
+  tab.store(:local, "quarter", cut_short, is_heard: each(true, false))
+  expect tab.texts(css(".today strong")) == ["Fri, Mar 5"] and not tab.has_text(css("main"), notice)
+  tab.click("Next day")
+  tab.reload()
+  expect tab.texts(css(".today strong")) == ["Mon, Mar 8"] and not tab.has_text(css("main"), notice)
+}
+
+test "a step in one tab ends the notice in another" {
+  tab = open_saved(cut_short)
+  other = open_tab("/")
+  expect other.has_text(css("main"), notice)
+  tab.click("Next day")
+  expect not other.has_text(css("main"), notice)
 }
