@@ -12,6 +12,12 @@ pub view Bulletin() {
   live week = calendar.week_of(session.today)
   live latest = Change.all.last_where(change => change.week <= @week)
 
+  if session.is_save_unreadable {
+    <div class="alert warning" role="alert">
+      <Icon name={icons.triangle_alert}/>
+      <p>"Your saved quarter couldn't be read, so this is a new one."</p>
+    </div>
+  }
   <div class="bulletin" role="status" class.fresh={@latest?.week == @week}>
     if session.is_over {
       <Result/>

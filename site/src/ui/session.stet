@@ -21,6 +21,10 @@ pub var pace = Pace.normal
 // The invoice that's being read. The clock waits meanwhile.
 pub var opened: Place? = none
 
+// What's saved couldn't be read, and she has done nothing yet in the quarter that stands in for it.
+// The slot has `found` a value once she has, even if that couldn't be saved.
+pub live is_save_unreadable = @saved.is_unreadable and @saved.found is none
+
 pub live office = @current.office
 pub live today = @office.today
 pub live is_over = @current.is_over()
