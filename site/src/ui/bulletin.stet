@@ -18,7 +18,9 @@ pub view Bulletin() {
       <p>"Your saved quarter couldn't be read, so this is a new one."</p>
     </div>
   }
-  <div class="bulletin" role="status" class.fresh={@latest?.week == @week}>
+
+  // This takes the focus when starting over removes the result's buttons.
+  <div class="bulletin" role="status" tabindex="-1" class.fresh={@latest?.week == @week}>
     if session.is_over {
       <Result/>
     } else if @latest is some(change) {

@@ -37,7 +37,8 @@ pub view InvoiceSheet(place: Place) {
           <Icon name={icons.x}/>
         </button>
       </header>
-      <Verdict place={place}/>
+      // This takes the focus when paying removes the buttons.
+      <div tabindex="-1"><Verdict place={place}/></div>
       <Evidence place={place}/>
     </div>
   </dialog.Sheet>
@@ -65,7 +66,9 @@ view Verdict(place: Place) {
         if hold.forecast is some(forecast) {
           " {explain.odds(forecast, hold.cause, session.office.lag(hold.site))}"
         }
-        if explain.caveat(hold, session.office.books.orders[place.order]) is some(caveat) { " {caveat}" }
+        if explain.caveat(hold, session.office.books.orders[place.order]) is some(caveat) {
+          " {caveat}"
+        }
       </p>
       <p>{@discount}</p>
       if not session.is_over { <Choices hold={hold}/> }

@@ -34,8 +34,15 @@ view Today() {
 view ClockButtons() {
   live days_to_monday = calendar.days_a_week - session.today % calendar.days_a_week
 
-  <div class="row clock">
-    <button class="primary" disabled={session.is_over} on.click={session.toggle_running()}>
+  // A button that's disabled drops the focus, but one that's replaced hands it to this row. So the
+  // quarter's end changes their keys.
+  <div class="row clock" tabindex="-1">
+    <button
+      key={session.is_over}
+      class="primary"
+      disabled={session.is_over}
+      on.click={session.toggle_running()}
+    >
       if session.is_running {
         <Icon name={icons.pause}/> "Pause"
       } else {
@@ -45,8 +52,14 @@ view ClockButtons() {
     <select aria-label="Speed" value={session.pace} on.change={session.set_pace(value)}>
       for pace in Pace.all { <option value={pace.name}>{pace.label}</option> }
     </select>
-    <button disabled={session.is_over} on.click={session.advance(1)}>"Next day"</button>
-    <button disabled={session.is_over} on.click={session.advance(@days_to_monday)}>
+    <button key={session.is_over} disabled={session.is_over} on.click={session.advance(1)}>
+      "Next day"
+    </button>
+    <button
+      key={session.is_over}
+      disabled={session.is_over}
+      on.click={session.advance(@days_to_monday)}
+    >
       "Next week"
     </button>
     <StartOver/>

@@ -33,9 +33,12 @@ view ToleranceForm(in_force: Tolerances) {
     toasts.show(
       "Tolerances changed. {(before - session.held.size).with_noun("hold", "holds")} cleared."
     )
+
+    // New tolerances replace this form with a fresh one.
+    Window.focus("tolerances")
   }
 
-  <form tabindex="-1" on.submit={apply()}>
+  <form id="tolerances" tabindex="-1" on.submit={apply()}>
     <Slider label="Price above the order" share={edit @draft.price}/>
     <Slider label="Units with no receipt" share={edit @draft.quantity}/>
     <div class="preview" class.is-draft={@draft != in_force}>
