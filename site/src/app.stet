@@ -36,8 +36,12 @@ claim never uses Quarter.decide except [session.decide, Diary.replay]
 claim never uses Ledger.rule except [calls.make_todays, Quarter.decide]
 claim never uses Ledger.set_tolerances except [preview.release, Quarter.decide]
 
-// Nothing erases her quarter until she has confirmed it.
-claim before session.start_over(_) { dialog.confirm returned true }
+// Nothing erases her quarter until she has said yes to a question that tells her so.
+claim before session.start_over(_) {
+  any dialog.confirm(question, detail) returned true {
+    question == "Go back to week 1?" and detail == "Your decisions and results so far will be lost."
+  }
+}
 
 view Page() {
   <Masthead/>

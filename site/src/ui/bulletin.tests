@@ -1,5 +1,6 @@
 import test_tabs { css, open_tab, wait }
-import ./reading { figures, numbers }
+import ../office/diary { Diary }
+import ./reading { figures, numbers, open_quarter }
 
 with test_tabs
 
@@ -50,4 +51,26 @@ test "starting over asks first, and new invoices last over a reload" {
   expect fresh != opening and tab.is_visible("Week 1 of 13")
   tab.reload()
   expect tab.texts(css(".figures")) == fresh
+}
+
+test "a quarter with no changes ends with the costs and holds that it always has" {
+  (seed, cost, held) = each((2, "$10,507", 236), (6, "$11,916", 240))
+  tab = open_quarter(Diary { seed: u32(seed), today: 65 })
+  expect tab.texts(css(".result h2")) == ["The quarter cost {cost}"]
+  expect tab.has_text(css(".result p"), "You leave {held} invoices on hold.")
+}
+
+test "each way of starting over says where it goes back to, and what will be lost" {
+  presses: List<Text> = each(
+    ["Try it again"],
+    ["New quarter"],
+    ["Start over", "With the same invoices"],
+    ["Start over", "With new invoices"],
+  )
+  tab = open_quarter(Diary { today: 65 })
+  for label in presses { tab.click(label) }
+  expect tab.texts(css("dialog"))
+    == ["Go back to week 1? Your decisions and results so far will be lost. Cancel Go back"]
+  tab.click("Go back")
+  expect tab.is_visible("Week 1 of 13")
 }

@@ -2,7 +2,7 @@ import test_tabs { css, open_tab, wait }
 import ../office/diary { Diary }
 import ../rules/triage { Cause }
 import ../world/calendar
-import ./reading { figures }
+import ./reading { figures, find_settled }
 
 with test_tabs
 
@@ -119,4 +119,13 @@ test "a hold that waits for another delivery's receipt says which" {
   tab = open_tab("/")
   tab.click("Hold {hold.number}")
   expect tab.has_text(css(".verdict"), "hasn't reported the {calendar.date(missing_on)} delivery.")
+}
+
+test "the question names the invoice that a yes then pays" {
+  number = each(4167, 4221, 4354)
+  tab = open_tab("/")
+  for label in ["Hold {number}", "Pay anyway"] { tab.click(label) }
+  expect tab.texts(css("dialog h2")).last() == "Pay INV-{number} as billed?"
+  for label in ["Pay in full", "Close"] { tab.click(label) }
+  expect find_settled(tab, number)[2] == "Paid anyway"
 }
