@@ -1,0 +1,63 @@
+// Quarters that were saved before there were late fees or statement calls. The expected figures
+// were taken from the program as it was then.
+import json
+import ./diary { Diary }
+import ./holds
+import ./office { Office }
+import ./payouts
+
+const decisions = """
+  [
+    \{"day": 0, "decision": \{"pay_anyway": \{"order": 94, "entry": 1}}},
+    \{"day": 3, "decision": \{"assign": ["laredo", "ben", 0]}},
+    \{"day": 20, "decision": \{"call_below": 80}},
+    \{"day": 25, "decision": \{"set_urgent": [\{"order": 64, "entry": 1}, true]}},
+    \{"day": 40, "decision": \{"tolerate": \{"price": 10, "quantity": 15}}}
+  ]
+  """
+
+fn mix(edit digest: Int, text: Str) {
+  for byte in text.bytes { digest = (digest * 257 + Int(byte)) % 1_000_000_007 }
+}
+
+fn mix_verdicts(edit digest: Int, seen: Office) {
+  for hold in holds.all(seen) {
+    mix(edit digest, "{hold.number} {hold.cause.name} {hold.needs_call};")
+  }
+}
+
+fn mix_calls(edit digest: Int, seen: Office) {
+  for call in seen.calls {
+    found = match call.finding {
+      :hurried => "hurried"
+      :found_lost => "found"
+      :corrected(saved) => "{saved}"
+      :canceled => "canceled"
+    }
+
+    mix(edit digest, "{call.day} {call.clerk.name} {call.place.order} {call.place.entry} {found};")
+  }
+}
+
+fn mix_settlements(edit digest: Int, seen: Office) {
+  for place in seen.books.places_where(entry => not entry.is_held()) {
+    payout = payouts.payout_on(seen, place) else panic("a settled invoice has a payout")
+    mix(edit digest, "{place.order} {place.entry} {payout.day} {payout.settled} {payout.earned};")
+  }
+}
+
+test "an old save has the same verdicts, calls, settlements, discounts and overpayments" {
+  (seed, notes, expected) = each(
+    (2, "[]", (54429140, 1020662, 30028)),
+    (6, "[]", (416251968, 1154691, 36958)),
+    (2, decisions, (359547014, 279592, 512714)),
+    (218, decisions, (807927946, 278575, 509729)),
+  )
+
+  played = json.decode<Diary>(`{"today": 65, "seed": ` + "{seed}, \"notes\": {notes}}").replay()
+  var digest = 0
+  mix_verdicts(edit digest, played.office)
+  mix_calls(edit digest, played.office)
+  mix_settlements(edit digest, played.office)
+  expect (digest, played.costs().missed, played.costs().overpaid()) == expected
+}
