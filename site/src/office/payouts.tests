@@ -7,7 +7,8 @@ test "a discount is earned on its last day, and not the morning after" {
   var office = Office([sample(day)], 0)
   expect payout_on(office, only) is none
   idle(edit office, 20)
-  expect payout_on(office, only) == Payout { day, settled: 100_000, earned, paid: 100_000 - earned }
+  expect payout_on(office, only)
+    == Payout { day, settled: 100_000, earned, late_fees: 0, paid: 100_000 - earned }
 }
 
 test "a correction shrinks the discount, down to nothing" {
@@ -15,6 +16,15 @@ test "a correction shrinks the discount, down to nothing" {
   var office = Office([sample(0, price: 1100, delivered: delivered)], 0)
   office.books.rule(only, :pay_what_matches, 0)
   settled = delivered * 1000
-  expect payout_on(office, only) == Payout { day: 0, settled, earned, paid: settled - earned }
+  expect payout_on(office, only)
+    == Payout { day: 0, settled, earned, late_fees: 0, paid: settled - earned }
   expect costs.missed_discount(office, only) == 0
+}
+
+test "an invoice that clears on its due day pays no fee, and the morning after it pays one" {
+  (day, late_fees) = each((20, 0), (21, 500), (25, 500), (26, 1000))
+  var office = Office([sample(day)], 0)
+  idle(edit office, 40)
+  expect payout_on(office, only)
+    == Payout { day, settled: 100_000, earned: 0, late_fees, paid: 100_000 + late_fees }
 }

@@ -1,6 +1,7 @@
 // Says in plain words why an invoice is on hold, or how it was settled.
 import ../office/holds { Forecast, Hold, Offer }
 import ../office/payouts { Payout }
+import ../rules/fees
 import ../rules/lag { Lag }
 import ../rules/order { Order }
 import ../rules/papers { Authority, Day }
@@ -78,4 +79,18 @@ pub fn discount(offer: Offer, payout: Payout?, today: Day) -> Text {
     }
     else => "There's no discount to earn on it."
   }
+}
+
+pub fn due(papers: Order, at: Int, today: Day) -> Text {
+  (some(due_on), some(so_far)) =
+    (fees.due_on(papers, at), fees.schedule(papers, at, today)) else return "A copy is never due."
+  if not fees.is_overdue(papers, at, today) { return "It's due on {calendar.date(due_on)}." }
+  charged = "Late fees come to {exact_dollars(fees.charged_before(papers, at, today))} so far"
+  next = "the next is on {calendar.date(so_far.next_on)}"
+  "It was due on {calendar.date(due_on)}, and is overdue. {charged}, and {next}."
+}
+
+pub fn late_fees(payout: Payout) -> Text {
+  added = exact_dollars(payout.late_fees)
+  "It was settled for {exact_dollars(payout.settled)}, plus {added} in late fees."
 }

@@ -4,14 +4,20 @@ test "a discount is described by when the invoice was settled" {
   offer = Offer { cents: 2000, last_day: 4 }
   expect discount(offer, none, 4) == "The $20 discount lasts through Mar 5."
   expect discount(offer, none, 5) == "The $20 discount was missed after Mar 5."
-  expect discount(offer, Payout { day: 4, settled: 90_000, earned: 1800, paid: 88_200 }, 9)
-    == "It was settled for $900.00, less the $18.00 discount that was earned."
-  expect discount(offer, Payout { day: 5, settled: 90_000, earned: 0, paid: 90_000 }, 9)
-    == "The $20 discount was missed after Mar 5."
+  expect discount(
+    offer,
+    Payout { day: 4, settled: 90_000, earned: 1800, late_fees: 0, paid: 88_200 },
+    9,
+  ) == "It was settled for $900.00, less the $18.00 discount that was earned."
+  expect discount(
+    offer,
+    Payout { day: 5, settled: 90_000, earned: 0, late_fees: 0, paid: 90_000 },
+    9,
+  ) == "The $20 discount was missed after Mar 5."
 }
 
 test "an invoice that's corrected to nothing in time has neither earned nor missed a discount" {
-  nothing = Payout { day: 4, settled: 0, earned: 0, paid: 0 }
+  nothing = Payout { day: 4, settled: 0, earned: 0, late_fees: 0, paid: 0 }
   expect discount(Offer { cents: 2000, last_day: 4 }, nothing, 9)
     == "There's no discount to earn on it."
 }

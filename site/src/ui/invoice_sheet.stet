@@ -54,6 +54,7 @@ view Verdict(place: Place) {
       <strong>{words.outcome(settled.authority)}</strong>
       <p>{explain.settlement(settled.authority, payout)}</p>
       <p>{@discount}</p>
+      if payout.late_fees > 0 { <p>{explain.late_fees(payout)}</p> }
     </div>
   } else {
     hold = holds.assess(session.office, place)
@@ -71,6 +72,7 @@ view Verdict(place: Place) {
         }
       </p>
       <p>{@discount}</p>
+      <p>{explain.due(session.office.books.orders[place.order], place.entry, session.today)}</p>
       if not session.is_over { <Choices hold={hold}/> }
     </div>
   }

@@ -18,7 +18,7 @@ fn open_sheet(tab: BrowserTab, number: Int) { tab.click(css("tbody .link", text:
 
 test "an earned discount is taken off what's paid" {
   tab = open_tab("/")
-  expect find_settled(tab, 4317)[5..] == ["$7,386", "$228", "$0", "$0"]
+  expect find_settled(tab, 4317)[5..] == ["$7,386", "$228", "$0", "$0", "$0"]
   expect tab.texts(css("thead th"))[5..8] == ["Paid", "Discount earned", "Discount missed"]
   open_sheet(tab, 4317)
   expect tab.texts(sentences) == [
@@ -81,7 +81,7 @@ test "a copy that's paid anyway earns nothing" {
 }
 
 // A settled invoice's sums in cents, worked out from its papers and the supplier's terms alone.
-data Sums { settled: Int, earned: Int, missed: Int }
+data Sums { settled: Int, earned: Int, missed: Int, late_fees: Int }
 
 fn model(seen: Office, place: Place) -> Sums {
   entries = seen.books.orders[place.order].entries
@@ -92,20 +92,26 @@ fn model(seen: Office, place: Place) -> Sums {
   percent = if is_copy { 0 } else { terms.discount }
   billed = invoice.lines.sum(line => line.units * line.price)
   settled = done.payments.sum(paid => paid.line.units * paid.line.price)
+  var late_fees = 0
+  for evening in invoice.arrived_on..done.day {
+    age = evening - invoice.arrived_on
+    if age >= 20 and age % 5 == 0 and not is_copy { late_fees += settled / 200 }
+  }
+
   if done.day - invoice.arrived_on <= terms.days {
-    Sums { settled, earned: settled * percent / 100, missed: 0 }
+    Sums { settled, earned: settled * percent / 100, missed: 0, late_fees }
   } else {
-    Sums { settled, earned: 0, missed: billed * percent / 100 }
+    Sums { settled, earned: 0, missed: billed * percent / 100, late_fees }
   }
 }
 
-// A quarter on whose first morning every copy and every third hold was paid anyway.
-fn hasty_quarter(seed: u32, today: QuarterDay) -> Diary {
-  books = Diary { seed }.replay().office.books
+// A quarter in which every copy and every third hold was paid anyway on the morning of `day`.
+fn hasty_quarter(seed: u32, today: QuarterDay, day: QuarterDay = 0) -> Diary {
+  books = Diary { seed, today: day }.replay().office.books
   var notes = List<Note>()
   for at, place in books.holds() {
     if at % 3 == 0 or books.orders[place.order].is_duplicate(place.entry) {
-      notes.push(Note { day: 0, decision: :pay_anyway(place) })
+      notes.push(Note { day, decision: :pay_anyway(place) })
     }
   }
 
@@ -113,32 +119,37 @@ fn hasty_quarter(seed: u32, today: QuarterDay) -> Diary {
 }
 
 test "however an invoice is settled, its row has what was really paid" (seed: u32) {
-  seen = hasty_quarter(seed, 2).replay().office
+  set_time_limit(120s)
+  seen = each(hasty_quarter(seed, 2), hasty_quarter(seed, 27, day: 25)).replay().office
   for row in rows.settled(seen) {
     sums = model(seen, Place { order: row.order, entry: row.entry })
-    expect row.paid == sums.settled - sums.earned
+    expect row.paid == sums.settled - sums.earned + sums.late_fees
     expect row.earned == sums.earned and row.missed == sums.missed
+    expect row.late_fees == sums.late_fees
   }
 }
 
 test "the table and the sheet agree with the model, for each way that an invoice can end" {
   set_time_limit(120s)
 
-  // Between them, these have every outcome, discounts both earned and missed, and a paid copy.
-  (kept, kinds) = each((hasty_quarter(6, 15), 6), (Diary { today: 64 }, 4))
+  // Between them, these have every outcome, discounts both earned and missed, late fees and a
+  // paid copy.
+  (kept, kinds) =
+    each((hasty_quarter(6, 15), 6), (Diary { today: 64 }, 4), (hasty_quarter(2, 31, day: 30), 7))
   seen = kept.replay().office
   tab = open_quarter(kept)
-  var kinds_read = Set<(Text, Bool, Bool)>()
+  var kinds_read = Set<(Text, Bool, Bool, Bool)>()
   for row in rows.settled(seen) {
     sums = model(seen, Place { order: row.order, entry: row.entry })
-    kind = (row.outcome, sums.earned > 0, sums.missed > 0)
+    kind = (row.outcome, sums.earned > 0, sums.missed > 0, sums.late_fees > 0)
     if kinds_read.has(kind) { continue }
     kinds_read.add(kind)
 
-    paid = sums.settled - sums.earned
+    paid = sums.settled - sums.earned + sums.late_fees
     number = number_in(row.invoice)
-    expect find_settled(tab, number)[5..8]
-      == [dollars(paid), dollars(sums.earned), dollars(sums.missed)]
+    cells = find_settled(tab, number)
+    expect cells[5..8] == [dollars(paid), dollars(sums.earned), dollars(sums.missed)]
+    expect cells[9] == dollars(sums.late_fees)
     open_sheet(tab, number)
     told = tab.texts(sentences)
     expect told[0].starts_with("{exact_dollars(paid)} was paid") or row.outcome == "Canceled"
@@ -146,6 +157,9 @@ test "the table and the sheet agree with the model, for each way that an invoice
     expect told[1].contains("was earned") == (sums.earned > 0)
     both_sums = "for {exact_dollars(sums.settled)}, less the {exact_dollars(sums.earned)} discount"
     expect told[1].contains(both_sums) == (sums.earned > 0)
+    with_fees =
+      "for {exact_dollars(sums.settled)}, plus {exact_dollars(sums.late_fees)} in late fees."
+    expect told[2..] == if sums.late_fees > 0 { ["It was settled {with_fees}"] } else { [] }
     tab.click("Close")
   }
 

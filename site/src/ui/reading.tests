@@ -28,9 +28,17 @@ pub fn numbers(tab: BrowserTab, selector: Str) -> List<Int> {
 // The holds that need a call, those likely to clear, missed discounts and overpayments.
 pub fn figures(tab: BrowserTab) -> List<Int> { numbers(tab, ".figure") }
 
-// Narrows the Settled table to one invoice, and returns the cells of its row.
-pub fn find_settled(tab: BrowserTab, number: Int) -> List<Text> {
-  tab.click(role(:tab, "Settled"))
+pub fn find_settled(tab: BrowserTab, number: Int) -> List<Text> { find_row(tab, "Settled", number) }
+
+// Opens the sheet of a hold that needs a call, which may have no room for a mark in its lane.
+pub fn open_hold(tab: BrowserTab, number: Int) {
+  _ = find_row(tab, "Need a call", number)
+  tab.click(css("tbody .link"))
+}
+
+// Narrows a table to one invoice, and returns the cells of its row.
+pub fn find_row(tab: BrowserTab, register: Str, number: Int) -> List<Text> {
+  tab.click(role(:tab, register))
   tab.type(css("input[type=search]"), "{number}")
   wait(1s)
   tab.texts(css("tbody tr > *"))

@@ -111,6 +111,7 @@ view SettledTable() {
     figure("earned", "Discount earned"),
     figure("missed", "Discount missed"),
     figure("overpriced", "Above order"),
+    figure("late_fees", "Late fees"),
   ]
   live table = data_table.table(
     rows.settled(session.office),
@@ -129,6 +130,7 @@ view SettledTable() {
         "earned" => "{dollars(row.earned)}"
         "missed" => "{dollars(row.missed)}"
         "overpriced" => "{dollars(row.overpriced)}"
+        "late_fees" => "{dollars(row.late_fees)}"
         else => "{@table.cell_text(row, field)}"
       }
     }

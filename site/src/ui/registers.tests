@@ -78,7 +78,7 @@ test "an invoice that was paid late and dear can be found, with what each fault 
   for label in ["Hold {late.number}", "Pay anyway", "Pay in full", "Close"] { tab.click(label) }
   missed = late.amount * deal.supplier.discount / 100
   expect find_settled(tab, late.number)[5..]
-    == [dollars(late.amount), "$0", dollars(missed), dollars(late.amount - fair)]
+    == [dollars(late.amount), "$0", dollars(missed), dollars(late.amount - fair), "$0"]
 }
 
 test "a hold that's to be called first is marked, and heads the list" {

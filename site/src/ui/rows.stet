@@ -40,6 +40,7 @@ pub data SettledRow {
   earned: Int,
   missed: Int,
   overpriced: Int,
+  late_fees: Int,
 }
 
 pub SettledRow is fields.Fields
@@ -95,5 +96,6 @@ fn settled_row(office: Office, place: Place) -> SettledRow {
     earned: payout.earned,
     missed: costs.missed_discount(office, place),
     overpriced: costs.paid_above_order(office, place),
+    late_fees: payout.late_fees,
   }
 }

@@ -1,0 +1,64 @@
+// What the page says of due days and late fees. Mar 12 is day 9, Mar 22 is 15, and Apr 12 is 30.
+import test_tabs { css }
+import ../office/diary { Diary, QuarterDay }
+import ./reading { find_settled, open_hold, open_quarter }
+
+with test_tabs
+
+const sentences = css(".verdict p")
+const was_due = "It was due on Mar 12, and is overdue."
+
+test "a hold's sheet gives its due day, and then its fees so far and the day of the next" {
+  (today, told): (QuarterDay, Text) = each(
+    (9, "It's due on Mar 12."),
+    (10, "{was_due} Late fees come to $17.16 so far, and the next is on Mar 19."),
+    (14, "{was_due} Late fees come to $17.16 so far, and the next is on Mar 19."),
+    (15, "{was_due} Late fees come to $34.32 so far, and the next is on Mar 26."),
+  )
+
+  tab = open_quarter(Diary { today })
+  open_hold(tab, 4113)
+  expect tab.texts(sentences)[2] == told
+}
+
+// Settles INV-4113 by these presses, and reads its sheet both the next day and two weeks later.
+fn expect_settled(today: QuarterDay, presses: [Text], paid: Str, fees: [Text], cell: Str) {
+  tab = open_quarter(Diary { today })
+  open_hold(tab, 4113)
+  for label in presses { tab.click(label) }
+  for label in ["Close", "Next day", "Next week", "Next week"] {
+    tab.click(label)
+    if label == "Close" { continue }
+    expect find_settled(tab, 4113)[9] == cell
+    expect tab.texts(css("thead th"))[9] == "Late fees"
+    tab.click(css("tbody .link"))
+    expect tab.texts(sentences)[0] == paid and tab.texts(sentences)[2..] == fees
+    tab.click("Close")
+  }
+}
+
+test "an invoice that's corrected on its due day pays no fee" {
+  paid = "$3,417.60 was paid on Mar 12, once a clerk had the supplier correct it."
+  expect_settled(9, ["Call first"], paid, [], "$0")
+}
+
+test "an invoice that's corrected late pays its fees on the corrected sum" {
+  paid = "$3,451.76 was paid on Mar 22, once a clerk had the supplier correct it."
+  fees = "It was settled for $3,417.60, plus $34.16 in late fees."
+  expect_settled(15, ["Call first"], paid, [fees], "$34")
+}
+
+test "an invoice that's paid anyway late pays its fees on the sum billed" {
+  paid = "$3,467.28 was paid on Mar 22, on your say-so."
+  fees = "It was settled for $3,432.96, plus $34.32 in late fees."
+  expect_settled(15, ["Pay anyway", "Pay in full"], paid, [fees], "$34")
+}
+
+test "an old copy has no due day, and is paid anyway with no fee" {
+  tab = open_quarter(Diary { today: 30 })
+  open_hold(tab, 4062)
+  expect tab.texts(sentences)[2] == "A copy is never due."
+  for label in ["Pay anyway", "Pay in full"] { tab.click(label) }
+  expect tab.texts(sentences)
+    == ["$7,645.44 was paid on Apr 12, on your say-so.", "There's no discount to earn on it."]
+}
