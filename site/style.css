@@ -15,11 +15,12 @@ body { font-variant-numeric: tabular-nums; }
 
 main { display: grid; grid-template-columns: minmax(0, 1fr); gap: 1rem; padding: 1rem var(--gutter) 3rem; }
 
-/* Each of these four things has one color, wherever it's shown. */
+/* Each of these five things has one color, wherever it's shown. */
 .call { --tone: light-dark(#dc5a26, #f5824e); }
 .wait { --tone: light-dark(#1b8a8c, #4cc3c2); }
 .missed { --tone: light-dark(#c08a12, #e6b53f); }
 .overpaid { --tone: light-dark(#8a4fa8, #bd8ddb); }
+.late { --tone: light-dark(#3f6fb5, #7fa8e8); }
 
 .key::before {
   content: "";

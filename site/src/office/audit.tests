@@ -93,9 +93,12 @@ fn audit_calls(morning: Office, next_morning: Office) {
 fn audit_preview(before: Office, after: Office) {
   shown = preview.release(before, after.books.tolerances)
   expect shown.count == before.books.holds().size - after.books.holds().size
+  expect shown.overdue == overdue(before) - overdue(after)
   expect shown.overpriced == costs.to_date(after).overpriced - costs.to_date(before).overpriced
   expect shown.discounts == at_stake(before) - at_stake(after)
 }
+
+fn overdue(seen: Office) -> Int { holds.all(seen).count(hold => hold.is_overdue) }
 
 fn at_stake(seen: Office) -> Int { holds.all(seen).sum(hold => hold.offer.left_on(seen.today)) }
 

@@ -31,3 +31,15 @@ test "a price below the order's doesn't make up for another's overpayment" {
   var office = Office([sample(0, price: 900), sample(0, price: 1002)], 0)
   expect office.books.holds().is_empty() and to_date(office) == Costs { overpriced: 200 }
 }
+
+test "a late fee is a cost as soon as it's charged, shrinks with a correction, and isn't overpaid" {
+  var office = Office([sample(0, price: 1100)], 0)
+  idle(edit office, 20)
+  expect to_date(office) == Costs { missed: 2200 }
+  idle(edit office, 1)
+  expect to_date(office) == Costs { missed: 2200, late_fees: 550 }
+  expect to_date(office).total() == 2750 and to_date(office).overpaid() == 0
+  office.books.rule(Place { order: 0, entry: 0 }, :pay_what_matches, 21)
+  idle(edit office, 10)
+  expect to_date(office) == Costs { missed: 2200, late_fees: 500 }
+}

@@ -1,4 +1,5 @@
 // Separates the holds that are likely to clear alone from those that need a call.
+import ../rules/fees
 import ../rules/lag { Percent }
 import ../rules/ledger { Place }
 import ../rules/order { is_copy }
@@ -13,12 +14,15 @@ pub data Offer { cents: Int, last_day: Day }
 // `waited` counts from the delivery, or for a missing order, from the day that it was placed.
 pub data Forecast { waited: Int, chance: Percent, expected_on: Day? }
 
-// `site` is who there is to call. A hold that no paper could mend has no forecast.
+// `site` is who there is to call. A hold that no paper could mend has no forecast, and a copy has no
+// due day.
 pub data Hold {
   place: Place,
   key number: Int,
   amount: Int,
   offer: Offer,
+  due_on: Day?,
+  is_overdue: Bool,
   site: Site,
   cause: Cause,
   forecast: Forecast?,
@@ -45,6 +49,8 @@ pub fn assess(office: Office, place: Place) -> Hold {
   claim result.place == place
     and result.cause == triage.cause_of(papers, place.entry, office.books.tolerances)
   claim result.site == if result.cause == :no_order { Site.purchasing } else { deal.warehouse }
+  claim result.due_on == fees.due_on(papers, place.entry)
+    and result.is_overdue == fees.is_overdue(papers, place.entry, office.today)
   claim (result.forecast is not none) == result.cause.is_waiting
   claim if result.forecast is some(seen) {
     since = if result.cause == :no_order {
@@ -59,7 +65,8 @@ pub fn assess(office: Office, place: Place) -> Hold {
   }
 
   invoice = office.books.entry(place).invoice
-  cause = triage.cause_of(office.books.orders[place.order], place.entry, office.books.tolerances)
+  order = office.books.orders[place.order]
+  cause = triage.cause_of(order, place.entry, office.books.tolerances)
   site = if cause == :no_order { Site.purchasing } else { office.deals[place.order].warehouse }
   forecast = waiting_since(office, place, cause).map(since => forecast_for(office, site, since))
   Hold {
@@ -67,6 +74,8 @@ pub fn assess(office: Office, place: Place) -> Hold {
     number: invoice.number,
     amount: invoice.amount(),
     offer: offer_on(office, place),
+    due_on: fees.due_on(order, place.entry),
+    is_overdue: fees.is_overdue(order, place.entry, office.today),
     site,
     cause,
     forecast,

@@ -1,4 +1,4 @@
-import ./samples { billed_twice, sample }
+import ./samples { billed_twice, idle, sample }
 
 test "a preview adds up just the holds that would clear" {
   opened =
@@ -22,4 +22,12 @@ test "units with no receipt count at the order's price, so that no cent is shown
   opened = Office([sample(0, price: 1020, delivered: 98)], 0)
   expect release(opened, Tolerances { price: 20, quantity: 20 })
     == Release { count: 1, discounts: 2040, overpriced: 2000, unsupported: 2000 }
+}
+
+test "a preview counts the overdue holds among just those that would clear" {
+  (days, overdue) = each((20, 0), (21, 1))
+  var opened = Office([sample(0, price: 1010), sample(0, price: 1030)], 0)
+  idle(edit opened, days)
+  expect release(opened, Tolerances { price: 20, quantity: 0 })
+    == Release { count: 1, overdue, overpriced: 1000 }
 }

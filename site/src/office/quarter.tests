@@ -111,7 +111,7 @@ test "a copy stays on hold when a receipt comes, and the real invoice is paid" {
   expect call_needed_for(quarter, 4378) == :duplicate
   while not quarter.is_over() { quarter.finish_day() }
   expect outcome(quarter, 4375) == ("Mar 19", :person(:pay_what_matches), 730_800)
-  expect dollars_and_holds(quarter) == (11_916, 240)
+  expect dollars_and_holds(quarter) == (24_225, 240)
 }
 
 test "a copy that's called about first is canceled that day" {
@@ -158,5 +158,5 @@ test "once a short invoice is paid anyway, the next isn't left to wait for a rec
 }
 
 test "a new visitor's quarter, with no changes, has a known cost" {
-  expect dollars_and_holds(played(2, office.opening_tolerances)) == (10_507, 236)
+  expect dollars_and_holds(played(2, office.opening_tolerances)) == (21_690, 236)
 }

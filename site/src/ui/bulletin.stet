@@ -33,7 +33,7 @@ pub view Bulletin() {
           "Your clerks can make {Clerk.all.sum(clerk => clerk.calls_a_day)} calls a day. "
         </strong>
         "Press Run, then adjust tolerances and assignments to lose as little as you can "
-        "to missed discounts and overpayments in {calendar.weeks} weeks."
+        "to missed discounts, overpayments and late fees in {calendar.weeks} weeks."
       </p>
     }
   </div>
@@ -44,7 +44,8 @@ view Result() {
     <h2>"The quarter cost {dollars(session.current.costs().total())}"</h2>
     <p>
       "{cost_chart.comparison(session.current.evenings)} "
-      "You leave {session.held.size.with_noun("invoice", "invoices")} on hold."
+      "You leave {session.held.size.with_noun("invoice", "invoices")} on hold, "
+      "{session.overdue_count} of them overdue."
     </p>
   </div>
   <div class="row">

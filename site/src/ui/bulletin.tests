@@ -21,7 +21,7 @@ test "the clock stops at the end, and the same quarter can be tried again" {
   expect tab.is_disabled("Run") and tab.is_disabled("Next day")
   expect tab.is_disabled("Price above the order")
 
-  // Each of the three figures is rounded to a dollar by itself.
+  // Each of the four figures is rounded to a dollar by itself.
   expect (numbers(tab, ".result h2")[0] - figures(tab)[2..].sum()).abs() <= 1
   tab.click("Try it again")
   tab.click("Go back")
@@ -33,7 +33,7 @@ test "a finished quarter isn't erased by one press" {
   tab.store(:local, "quarter", `{"seed": 2, "today": 65, "notes": []}`)
   tab.click(each("Try it again", "New quarter"))
   tab.press("escape")
-  expect tab.texts(css(".result h2")) == ["The quarter cost $10,507"]
+  expect tab.texts(css(".result h2")) == ["The quarter cost $21,690"]
 }
 
 test "starting over asks first, and new invoices last over a reload" {
@@ -54,10 +54,17 @@ test "starting over asks first, and new invoices last over a reload" {
 }
 
 test "a quarter with no changes ends with the costs and holds that it always has" {
-  (seed, cost, held) = each((2, "$10,507", 236), (6, "$11,916", 240))
+  (seed, cost, sums, held, overdue) = each(
+    (2, "$21,690", [10_207, 300, 11_183], 236, 101),
+    (6, "$24,225", [11_547, 370, 12_309], 240, 115),
+  )
   tab = open_quarter(Diary { seed: u32(seed), today: 65 })
   expect tab.texts(css(".result h2")) == ["The quarter cost {cost}"]
-  expect tab.has_text(css(".result p"), "You leave {held} invoices on hold.")
+  expect figures(tab)[2..] == sums
+  expect tab.has_text(
+    css(".result p"),
+    "You leave {held} invoices on hold, {overdue} of them overdue.",
+  )
 }
 
 test "each way of starting over says where it goes back to, and what will be lost" {

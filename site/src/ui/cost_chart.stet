@@ -25,13 +25,18 @@ pub view CostChart() {
       aria-label="Costs so far, by day"
     >
       <Axes top={@top}/>
-      <polygon class="overpaid" points={area(@evenings.map(day => day.ours.total()), @top)}/>
+      <polygon class="late" points={area(@evenings.map(day => day.ours.total()), @top)}/>
+      <polygon
+        class="overpaid"
+        points={area(@evenings.map(day => day.ours.missed + day.ours.overpaid()), @top)}
+      />
       <polygon class="missed" points={area(@evenings.map(day => day.ours.missed), @top)}/>
       <polyline points={line(@evenings.map(day => day.yardstick.total()), @top)}/>
     </svg>
     <p class="legend">
       <span class="key missed">"Missed"</span>
       <span class="key overpaid">"Overpaid"</span>
+      <span class="key late">"Late fees"</span>
       <span class="yardstick">"With no changes"</span>
     </p>
   </section>

@@ -37,16 +37,38 @@ fn audit_overpaid(closed: Office, day: Int) -> Int {
   cents
 }
 
-fn audit(take notes: List<Note>) -> (Int, Int) {
+// The fees that each of the quarter's evenings brought, on the sum that's owed in the end.
+fn audit_late_fees(closed: Office) -> Int {
+  var cents = 0
+  for id, deal in closed.deals {
+    originals = deal.invoices[..deal.deliveries.size]
+    for entry in closed.books.orders[id].entries {
+      if not originals.has(entry.invoice) { continue }
+      owed = entry.settlement?.amount() else entry.invoice.amount()
+      for evening in 0..(entry.settlement?.day else 65) {
+        age = evening - entry.invoice.arrived_on
+        if age >= 20 and age % 5 == 0 { cents += owed / 200 }
+      }
+    }
+  }
+
+  cents
+}
+
+fn audit(take notes: List<Note>) -> (Int, Int, Int) {
   closed = Diary { today: 65, notes }.replay().office
-  (audit_missed(closed), audit_overpaid(closed, 65) - audit_overpaid(closed, 0))
+  (
+    audit_missed(closed),
+    audit_overpaid(closed, 65) - audit_overpaid(closed, 0),
+    audit_late_fees(closed),
+  )
 }
 
 test "the figures and the chart agree with an audit of the whole quarter" with test_tabs {
   loosen = Note { day: 0, decision: :tolerate(Tolerances { price: 10, quantity: 15 }) }
-  (missed, overpaid) = audit([loosen])
+  (missed, overpaid, late_fees) = audit([loosen])
   untouched = audit([])
-  yardstick = untouched.0 + untouched.1
+  yardstick = untouched.0 + untouched.1 + untouched.2
 
   tab = open_tab("/")
   tab.type("Price above the order", "10")
@@ -54,14 +76,15 @@ test "the figures and the chart agree with an audit of the whole quarter" with t
   tab.click("Apply")
   for _ in 0..13 { tab.click("Next week") }
 
-  expect figures(tab)[2..] == [(missed + 50) / 100, (overpaid + 50) / 100]
-  saved = dollars(yardstick - missed - overpaid)
+  expect figures(tab)[2..] == [(missed + 50) / 100, (overpaid + 50) / 100, (late_fees + 50) / 100]
+  saved = dollars(yardstick - missed - overpaid - late_fees)
   expect tab.texts(css(".comparison")) == ["{saved} less than if you'd changed nothing."]
 
   top = numbers(tab, ".level")[4] * 100_000
   for (shape, cents) in [
     ("polygon.missed", missed),
     ("polygon.overpaid", missed + overpaid),
+    ("polygon.late", missed + overpaid + late_fees),
     ("svg[role=img] polyline", yardstick),
   ] {
     expect cents <= top

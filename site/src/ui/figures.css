@@ -1,4 +1,4 @@
-.figures { display: grid; grid-template-columns: repeat(4, 1fr); gap: 1rem; margin: 0; }
+.figures { display: grid; grid-template-columns: repeat(5, 1fr); gap: 1rem; margin: 0; }
 .panel { gap: 0; padding-block: 0.8rem; }
 dt { color: var(--foreground); font-weight: 600; }
 dd { margin: 0; color: var(--muted-foreground); font-size: 0.82rem; }
@@ -6,5 +6,6 @@ dd { margin: 0; color: var(--muted-foreground); font-size: 0.82rem; }
 
 @media (max-width: 800px) {
   .figures { grid-template-columns: 1fr 1fr; gap: 0.6rem; }
+  .late { grid-column: 1 / -1; }
   .figure { font-size: 1.5rem; }
 }

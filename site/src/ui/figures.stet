@@ -24,6 +24,11 @@ pub view Figures() {
       <dd class="figure">{dollars(@costs.overpaid())}</dd>
       <dd>"{dollars(@costs.undelivered)} of it for undelivered goods"</dd>
     </div>
+    <div class="panel late">
+      <dt class="key">"Late fees"</dt>
+      <dd class="figure">{dollars(@costs.late_fees)}</dd>
+      <dd>"{session.overdue_count.with_noun("invoice is", "invoices are")} overdue"</dd>
+    </div>
   </dl>
 }
 

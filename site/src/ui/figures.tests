@@ -20,5 +20,5 @@ test "the sums on hold and at stake are those of the held invoices" with test_ta
 
   // The opening tolerances let no undelivered unit through.
   expected = [to_call, to_wait, at_stake, 0].map(cents => (cents + 50) / 100)
-  expect numbers(tab, ".figure + dd") == expected
+  expect numbers(tab, ".figure + dd")[..4] == expected
 }

@@ -41,7 +41,7 @@ test "paying anyway asks first, and overpays by what was billed above the order"
   tab.click("Pay in full")
   expect tab.texts(css(".verdict strong")) == ["Paid anyway"] and not tab.is_visible("Pay anyway")
   tab.click("Close")
-  expect figures(tab) == [before[0] - 1, before[1], 0, (hold.amount - fair + 50) / 100]
+  expect figures(tab) == [before[0] - 1, before[1], 0, (hold.amount - fair + 50) / 100, 0]
 }
 
 test "paying anyway and Call first are both still there after a reload" {

@@ -1,7 +1,7 @@
 // What the page says of due days and late fees. Mar 12 is day 9, Mar 22 is 15, and Apr 12 is 30.
-import test_tabs { css }
-import ../office/diary { Diary, QuarterDay }
-import ./reading { find_settled, open_hold, open_quarter }
+import test_tabs { css, role }
+import ../office/diary { Diary, Note, QuarterDay }
+import ./reading { figures, find_row, find_settled, open_hold, open_quarter }
 
 with test_tabs
 
@@ -61,4 +61,59 @@ test "an old copy has no due day, and is paid anyway with no fee" {
   for label in ["Pay anyway", "Pay in full"] { tab.click(label) }
   expect tab.texts(sentences)
     == ["$7,645.44 was paid on Apr 12, on your say-so.", "There's no discount to earn on it."]
+}
+
+test "the figures give the late fees so far, and how many invoices are overdue" {
+  (today, fees, overdue): (QuarterDay, Text, Text) = each(
+    (9, "$0", "0 invoices are overdue"),
+    (10, "$17", "1 invoice is overdue"),
+    (30, "$1,535", "25 invoices are overdue"),
+  )
+
+  tab = open_quarter(Diary { today })
+  expect tab.texts(css(".figures .late > *")) == ["Late fees", fees, overdue]
+}
+
+test "a fee from before the quarter is paid, but is neither its cost nor a gain once it shrinks" {
+  // INV-4034 bills $6,799.80, and was due on Feb 25.
+  tab = open_quarter(Diary { seed: 218 })
+  expect tab.texts(css(".figures .late dd")) == ["$0", "1 invoice is overdue"]
+  open_hold(tab, 4034)
+  expect tab.has_text(css(".verdict"), "Late fees come to $33.99 so far")
+  for label in ["Call first", "Close", "Next day"] { tab.click(label) }
+  expect figures(tab)[4] == 0 and find_settled(tab, 4034)[9] != "$0"
+}
+
+test "a week whose corrections take off more than it adds shows its late fees below zero" {
+  // All else is paid on May 24. That leaves INV-4113 six units short, so it's corrected to
+  // $3,364.20, and each of its 11 fees shrinks by 34 cents.
+  books = Diary { today: 60 }.replay().office.books
+  notes = books.holds().map(place => {
+    is_called = books.entry(place).invoice.number == 4113
+    Note {
+      day: 60,
+      decision: if is_called { :set_urgent(place, true) } else { :pay_anyway(place) },
+    }
+  })
+
+  tab = open_quarter(Diary { today: 65, notes })
+  tab.click(role(:tab, "Week by week"))
+  expect tab.texts(css("thead th"))[8] == "Late fees"
+    and tab.texts(css("tbody tr > *")).last() == "−$4"
+}
+
+test "the list of calls gives each due day, and marks one that has passed" {
+  (today, number, due): (QuarterDay, Int, Text) =
+    each((9, 4113, "Mar 12"), (10, 4113, "Overdue Mar 12"), (30, 4062, "Never"))
+  tab = open_quarter(Diary { today })
+  expect find_row(tab, "Need a call", number)[8] == due and tab.texts(css("thead th"))[8] == "Due"
+  expect tab.count(css("tbody .badge.danger")) == if today == 10 { 1 } else { 0 }
+}
+
+test "the preview says how many of the holds that would clear are overdue" {
+  tab = open_quarter(Diary { today: 30 })
+  tab.type("Price above the order", "10")
+  expect tab.texts(css(".preview p")) == ["Would clear 22 holds now, 6 of them overdue"]
+  tab.click("Apply")
+  expect tab.texts(css(".figures .late dd")) == ["$1,535", "19 invoices are overdue"]
 }

@@ -76,7 +76,10 @@ view Slider(label: Str, edit share: Permille) {
 view Preview(limits: Tolerances) {
   live released = preview.release(session.office, limits)
 
-  <p><strong>"Would clear {@released.count.with_noun("hold", "holds")} now"</strong></p>
+  <p>
+    <strong>"Would clear {@released.count.with_noun("hold", "holds")} now"</strong>
+    ", {@released.overdue} of them overdue"
+  </p>
   <ul>
     <li>"Discounts earned " <b>{dollars(@released.discounts)}</b></li>
     <li>"Paid above order prices " <b>{dollars(@released.overpriced)}</b></li>

@@ -25,7 +25,7 @@ pub fn numbers(tab: BrowserTab, selector: Str) -> List<Int> {
   tab.texts(css(selector)).map(text => number_in(text))
 }
 
-// The holds that need a call, those likely to clear, missed discounts and overpayments.
+// The holds that need a call, those likely to clear, missed discounts, overpayments and late fees.
 pub fn figures(tab: BrowserTab) -> List<Int> { numbers(tab, ".figure") }
 
 pub fn find_settled(tab: BrowserTab, number: Int) -> List<Text> { find_row(tab, "Settled", number) }

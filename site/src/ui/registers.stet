@@ -61,6 +61,7 @@ fn hold_columns(register: Register) -> List<Column> {
     figure("amount", "Amount"),
     figure("discount", "Discount"),
     figure("last_day", "Last day"),
+    Column { ..figure("due_on", "Due"), hidden: register == :likely },
   ]
 }
 
@@ -93,6 +94,14 @@ view HoldTable(register: Register, held: List<HoldRow>) {
           {dollars(row.discount)}
         }
         "last_day" => "{calendar.date(row.last_day)}"
+        "due_on" => {
+          if row.is_overdue { <span class="badge danger">"Overdue"</span> " " }
+          if row.due_on is some(day) {
+            {calendar.date(day)}
+          } else {
+            <span class="muted">"Never"</span>
+          }
+        }
         else => "{@table.cell_text(row, field)}"
       }
     }

@@ -20,9 +20,11 @@ pub data HoldRow {
   amount: Int,
   discount: Int,
   last_day: Day,
+  due_on: Day?,
   chance: Int?,
   expected_on: Day?,
   is_urgent: Bool,
+  is_overdue: Bool,
   is_cutting_it_fine: Bool,
 }
 
@@ -67,9 +69,11 @@ fn hold_row(office: Office, hold: Hold) -> HoldRow {
     amount: hold.amount,
     discount: hold.offer.left_on(office.today),
     last_day: hold.offer.last_day,
+    due_on: hold.due_on,
     chance: hold.forecast?.chance,
     expected_on: hold.forecast?.expected_on,
     is_urgent: office.urgent.has(hold.place),
+    is_overdue: hold.is_overdue,
     is_cutting_it_fine: hold.is_cutting_it_fine(office.today),
   }
 }

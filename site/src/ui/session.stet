@@ -29,6 +29,7 @@ pub live office = @current.office
 pub live today = @office.today
 pub live is_over = @current.is_over()
 pub live held = holds.all(@office)
+pub live overdue_count = @held.count(hold => hold.is_overdue)
 
 task keep_time {
   run while @is_running and @opened is none

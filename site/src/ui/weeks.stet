@@ -7,7 +7,8 @@ import ../world/calendar
 import ./session
 import ./words { dollars, percent }
 
-// The tolerances and the count of holds are as they stood on the Friday evening.
+// The tolerances and the count of holds are as they stood on the Friday evening. The late fees are
+// below zero if corrections took more off earlier weeks' fees than this week added.
 data Week {
   number: Int,
   price: Int,
@@ -17,6 +18,7 @@ data Week {
   held: Int,
   missed: Int,
   overpaid: Int,
+  late_fees: Int,
 }
 
 pub Week is fields.Fields
@@ -31,6 +33,7 @@ pub view WeekTable() {
     column("held", "Left on hold"),
     column("missed", "Missed"),
     column("overpaid", "Overpaid"),
+    column("late_fees", "Late fees"),
   ]
   live ended = session.current.evenings.size / calendar.days_a_week
   live weeks = List.filled_by(@ended, at => summarize(session.current, at + 1))
@@ -43,11 +46,15 @@ pub view WeekTable() {
         "quantity" => "{percent(week.quantity)}"
         "missed" => "{dollars(week.missed)}"
         "overpaid" => "{dollars(week.overpaid)}"
+        "late_fees" => "{words.signed_dollars(week.late_fees)}"
         else => "{@table.cell_text(week, field)}"
       }
     }
   </data_table.Table>
-  <p class="legend">"A call was needless if all that it fetched was a paper already on its way."</p>
+  <p class="legend">
+    "A call was needless if all that it fetched was a paper already on its way. "
+    "A week's late fees are less what its corrections took off earlier ones."
+  </p>
 }
 
 fn summarize(played: Quarter, number: Int) -> Week {
@@ -64,5 +71,6 @@ fn summarize(played: Quarter, number: Int) -> Week {
     held: friday.held,
     missed: spent.missed,
     overpaid: spent.overpaid(),
+    late_fees: spent.late_fees,
   }
 }

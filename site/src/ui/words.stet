@@ -5,6 +5,9 @@ import ../rules/papers { Authority }
 // To the nearest dollar.
 pub fn dollars(cents: Size) -> Text { "${((cents + 50) / 100).with_commas()}" }
 
+// For a change that can go either way. One that rounds to nothing has no sign.
+pub fn signed_dollars(cents: Int) -> Text { "{if cents <= -50 { "−" } else { "" }}{dollars(cents.abs())}" }
+
 pub fn exact_dollars(cents: Size) -> Text {
   "${(cents / 100).with_commas()}.{(cents % 100).zero_pad(2)}"
 }
@@ -34,5 +37,6 @@ pub fn finding(found: Finding) -> Text {
 }
 
 expect dollars(123_449) == "$1,234" and dollars(123_450) == "$1,235"
+expect [-50, -49, 50].map(cents => signed_dollars(cents)) == ["−$1", "$0", "$1"]
 expect exact_dollars(123_405) == "$1,234.05"
 expect percent(3) == "0.3%" and percent(120) == "12.0%"
