@@ -7,12 +7,14 @@ import ../world/calendar
 import ./invoice_sheet { InvoiceLink }
 import ./rows { HoldRow }
 import ./session
+import ./suppliers { SupplierTable }
 import ./words { dollars }
 
 table Register | label: Str {
   calls        | "Need a call"
   likely       | "Likely to clear alone"
   settled      | "Settled"
+  suppliers    | "Suppliers"
   weeks        | "Week by week"
 }
 
@@ -40,6 +42,7 @@ pub view Registers() {
           held={rows.likely_to_clear(session.office, session.held)}
         />
         :settled => <SettledTable/>
+        :suppliers => <SupplierTable/>
         :weeks => <WeekTable/>
       }
     </tabs.Panel>

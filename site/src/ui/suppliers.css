@@ -1,0 +1,1 @@
+.totals { font-weight: 700; }
