@@ -10,6 +10,7 @@ import ./calls
 import ./costs
 import ./holds
 import ./preview
+import ./samples { asked }
 
 type Slider = Int where 0 <= it <= 50
 
@@ -58,7 +59,7 @@ fn audit_papers(seen: Office) {
 fn audit_day(seen: Office, id: Int, filed_on: Int?, due_on: Int?) {
   if due_on is some(due) and due <= seen.today { expect filed_on is some(day) and day <= due }
   if filed_on is some(day) and filed_on != due_on {
-    expect seen.calls.any(call => call.day == day and call.place.order == id)
+    expect seen.calls.any(call => call.day == day and asked(call).place.order == id)
   }
 }
 
@@ -68,24 +69,24 @@ fn audit_calls(morning: Office, next_morning: Office) {
   made = next_morning.calls[morning.calls.size..]
   expect made.all(call => call.day == morning.today)
   expect next_morning.urgent
-    == morning.urgent.filter(place => not made.any(call => call.place == place))
+    == morning.urgent.filter(place => not made.any(call => asked(call).place == place))
   for at, clerk in Clerk.all {
     theirs = made.filter(call => call.clerk == clerk)
     expect theirs.size <= [2, 2, 1][at]
     for call in theirs {
-      was_on_file = morning.books.orders[call.place.order].filed_on is not none
+      was_on_file = morning.books.orders[asked(call).place.order].filed_on is not none
       sites = morning.desks[at]
-      expect sites.has(morning.deals[call.place.order].warehouse)
+      expect sites.has(morning.deals[asked(call).place.order].warehouse)
         or (not was_on_file and sites.has(:purchasing))
     }
 
     // The line is worked out afresh for each call. So once another clerk has fetched an order, a
     // hold on it may leave this line, or join it at the head.
-    others = made.filter(call => call.clerk != clerk).map(call => call.place.order)
+    others = made.filter(call => call.clerk != clerk).map(call => asked(call).place.order)
     if line.first_where(hold => morning.desks[at].has(hold.site)) is some(head)
         and not others.has(head.place.order) {
       expect theirs.first() is some(call)
-        and (call.place == head.place or others.has(call.place.order))
+        and (asked(call).place == head.place or others.has(asked(call).place.order))
     }
   }
 }

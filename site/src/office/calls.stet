@@ -1,10 +1,11 @@
 // Which holds the clerks chase, and what comes of a call.
 import ../rules/ledger { Ledger, Place }
 import ../rules/order { is_copy }
-import ../world/cast { Clerk }
+import ../world/cast { Clerk, Supplier }
 import ./holds { Hold }
-import ./office { Call, Finding, Office }
+import ./office { Call, Finding, Inquiry, Office, Topic }
 import ./routine { is_routine }
+import ./statements
 
 // The holds to call about, in order. Urgent ones go first, and then those with the most discount
 // at stake for each day that's left. Once the discount is gone, the one that lost it first is next.
@@ -48,14 +49,48 @@ pub fn make_todays(edit office: Office) {
   for clerk in Clerk.all {
     invariant is_routine(old office, office)
 
+    var owes_statement = office.statement_clerk == clerk
     for _ in 0..clerk.calls_a_day {
-      waiting = queue(office, holds.all(office))
-      hold = waiting.first_where(hold => office.clerk_for(hold.site) == clerk) else break
-      finding = investigate(edit office, hold)
-      office.urgent.retain(place => place != hold.place)
-      office.calls.push(Call { day: office.today, clerk, place: hold.place, finding })
+      held = holds.all(office)
+      next = queue(office, held).first_where(hold => office.clerk_for(hold.site) == clerk)
+
+      // The statement has the first call that no urgent hold needs, or else none that day.
+      is_urgent = next is some(hold) and office.urgent.has(hold.place)
+      is_statements_turn = owes_statement and not is_urgent
+      if is_statements_turn { owes_statement = false }
+
+      topic = if is_statements_turn
+          and statements.supplier_to_call(office, held) is some(supplier) {
+        Topic.statement(supplier, go_through_statement(edit office, supplier))
+      } else {
+        hold = next else break
+        Topic.hold(inquire(edit office, hold))
+      }
+
+      office.calls.push(Call { day: office.today, clerk, topic })
     }
   }
+}
+
+// The holds are assessed again after each inquiry, since it may clear others, or leave its own.
+fn go_through_statement(edit office: Office, supplier: Supplier) -> List<Inquiry> {
+  var inquiries = List<Inquiry>()
+  for _ in 0..statements.holds_a_call {
+    hold = statements.next_hold(office, holds.all(office), supplier) else break
+    inquiries.push(inquire(edit office, hold))
+  }
+
+  while statements.next_copy(office, holds.all(office), supplier) is some(hold) {
+    inquiries.push(inquire(edit office, hold))
+  }
+
+  inquiries
+}
+
+fn inquire(edit office: Office, hold: Hold) -> Inquiry {
+  finding = investigate(edit office, hold)
+  office.urgent.retain(place => place != hold.place)
+  Inquiry { place: hold.place, finding }
 }
 
 fn investigate(edit office: Office, hold: Hold) -> Finding {

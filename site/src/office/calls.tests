@@ -1,14 +1,14 @@
 import ../world/deals { Deal }
-import ./samples { idle, sample, seasoned }
+import ./samples { asked, idle, sample, seasoned }
 
 fn findings(take all: List<Deal>, after_days: Int) -> List<Finding> {
   var office = seasoned(all)
   idle(edit office, after_days)
   make_todays(edit office)
-  office.calls.map(call => call.finding)
+  office.calls.map(call => asked(call).finding)
 }
 
-fn called(office: Office) -> List<Int> { office.calls.map(call => call.place.order) }
+fn called(office: Office) -> List<Int> { office.calls.map(call => asked(call).place.order) }
 
 test "an idle clerk still leaves a likely hold alone" { expect findings([sample(3)], 1).is_empty() }
 
@@ -85,7 +85,7 @@ test "a hold whose order has been fetched can get its next call the same day" {
   var office = seasoned([Deal { ..sample(0, site: :tacoma, price: 1100), filed_on: none }])
   idle(edit office, 5)
   make_todays(edit office)
-  expect office.calls.map(call => (call.clerk, call.finding))
+  expect office.calls.map(call => (call.clerk, asked(call).finding))
     == [(:ben, :found_lost), (:chloe, :corrected(10_000))]
 }
 

@@ -3,7 +3,7 @@ import ../rules/lag { Lag, Outcome }
 import ../rules/ledger { Ledger, Place }
 import ../rules/papers { Day, Receipt }
 import ../rules/tolerances { Tolerances }
-import ../world/cast { Clerk, Site }
+import ../world/cast { Clerk, Site, Supplier }
 import ../world/deals { Deal, Delivery }
 import ./routine { has_mail_up_to, has_todays_mail, is_routine, is_truthful }
 
@@ -15,7 +15,14 @@ pub type Threshold = Int where 1 <= it <= 100
 // What a call turned up. A paper that was `hurried` would have come anyway.
 pub type Finding = hurried | found_lost | corrected(saved: Int) | canceled
 
-pub data Call { day: Day, clerk: Clerk, place: Place, finding: Finding }
+pub data Inquiry { place: Place, finding: Finding }
+
+// An ordinary call is about one hold. A statement call takes several of one supplier's.
+pub type Topic = hold(Inquiry) | statement(supplier: Supplier, inquiries: List<Inquiry>)
+
+pub data Call { day: Day, clerk: Clerk, topic: Topic }
+
+pub fn Call.is_needless(self) -> Bool { @topic is :hold(asked) and asked.finding == :hurried }
 
 pub data Office {
   // Each deal has the same place here as its order has in the ledger.
@@ -28,6 +35,7 @@ pub data Office {
   desks: List<List<Site>> = [[:joliet, :savannah, :laredo], [:reno, :purchasing], [:tacoma]],
   // The holds that the team leader has put at the front of the line, whatever their forecast.
   urgent: List<Place> = [],
+  statement_clerk: Clerk? = none,
   calls: List<Call> = [],
 }
 

@@ -5,6 +5,7 @@ import ./diary { Diary }
 import ./holds
 import ./office { Office }
 import ./payouts
+import ./samples { asked }
 
 const decisions = """
   [
@@ -28,14 +29,15 @@ fn mix_verdicts(edit digest: Int, seen: Office) {
 
 fn mix_calls(edit digest: Int, seen: Office) {
   for call in seen.calls {
-    found = match call.finding {
+    found = match asked(call).finding {
       :hurried => "hurried"
       :found_lost => "found"
       :corrected(saved) => "{saved}"
       :canceled => "canceled"
     }
 
-    mix(edit digest, "{call.day} {call.clerk.name} {call.place.order} {call.place.entry} {found};")
+    place = asked(call).place
+    mix(edit digest, "{call.day} {call.clerk.name} {place.order} {place.entry} {found};")
   }
 }
 

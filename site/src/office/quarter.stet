@@ -16,6 +16,7 @@ pub type Decision =
   | assign(site: Site, clerk: Clerk, position: Size)
   | set_urgent(place: Place, is_urgent: Bool)
   | pay_anyway(Place)
+  | give_statements(Clerk?)
 
 // How things stood when a day ended. The costs are since the quarter began.
 pub data Evening { ours: Costs, yardstick: Costs, held: Size, tolerances: Tolerances }
@@ -126,6 +127,7 @@ spec fn is_carried_out(decision: Decision, was: Office, now: Office) -> Bool {
           entries == order.entries
         }
       }
+    :give_statements(statement_clerk) => now == Office { ..was, statement_clerk }
   }
 }
 
@@ -158,6 +160,7 @@ pub fn Quarter.decide(edit self, decision: Decision) {
     :pay_anyway(place) => {
       if @office.books.is_held(place) { @office.books.rule(place, :pay_as_billed, @office.today) }
     }
+    :give_statements(clerk) => @office.statement_clerk = clerk
   }
 }
 

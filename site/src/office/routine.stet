@@ -20,6 +20,7 @@ pub spec fn keeps_settings(was: Office, now: Office) -> Bool {
     and now.books.tolerances == was.books.tolerances
     and now.threshold == was.threshold
     and now.desks == was.desks
+    and now.statement_clerk == was.statement_clerk
 }
 
 // Each order is its deal's, each invoice was really sent, and each receipt is for just the units of

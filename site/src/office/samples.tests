@@ -3,7 +3,7 @@ import ../rules/papers { Day, Invoice }
 import ../rules/tolerances { Cents, Line, Units }
 import ../world/cast { Site }
 import ../world/deals { Deal, Delivery }
-import ./office { Office }
+import ./office { Call, Inquiry, Office }
 
 // 100 units at $10 are ordered, delivered and billed on day 0. Alder gives 2% off until day 8.
 pub fn sample(
@@ -55,4 +55,10 @@ pub fn idle(edit opened: Office, days: Int) {
     opened.today += 1
     opened.open_mail()
   }
+}
+
+// What an ordinary call was about, and what came of it.
+pub fn asked(call: Call) -> Inquiry {
+  :hold(inquiry) = call.topic else panic("it was a statement call")
+  inquiry
 }

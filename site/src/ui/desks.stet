@@ -2,7 +2,7 @@
 import avatar { Avatar }
 import extra/sortable
 import ../office/calls
-import ../office/office { Call }
+import ../office/office { Call, Inquiry }
 import ../world/cast { Clerk, Site }
 import ./invoice_sheet { InvoiceLink }
 import ./session
@@ -80,8 +80,20 @@ view LatestCalls(clerk: Clerk) {
 }
 
 view CallLine(call: Call) {
+  match call.topic {
+    :hold(asked) => <InquiryLine asked={asked}/>
+    :statement(supplier, inquiries) => <li>
+      <strong>"Statement call to {supplier.label}"</strong>
+      <ul>
+        for at, asked in inquiries key at { <InquiryLine asked={asked}/> }
+      </ul>
+    </li>
+  }
+}
+
+view InquiryLine(asked: Inquiry) {
   <li>
-    <InvoiceLink place={call.place}/>
-    " {words.finding(call.finding)}"
+    <InvoiceLink place={asked.place}/>
+    " {words.finding(asked.finding)}"
   </li>
 }

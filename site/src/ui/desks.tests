@@ -1,5 +1,6 @@
 import test_tabs { css, open_tab }
 import ../office/diary { Diary }
+import ../office/samples { asked }
 import ./reading { figures, numbers }
 
 with test_tabs
@@ -43,6 +44,6 @@ test "a clerk's latest calls are listed" {
   made = seen.calls.filter(call => call.day == 0 and call.clerk == :amara)
   expect made.size == 2
   expect tab.texts(css(".amara .calls li")) == made.map(call => {
-    "INV-{seen.books.entry(call.place).invoice.number} {words.finding(call.finding)}"
+    "INV-{seen.books.entry(asked(call).place).invoice.number} {words.finding(asked(call).finding)}"
   })
 }

@@ -67,7 +67,7 @@ fn summarize(played: Quarter, number: Int) -> Week {
     price: friday.tolerances.price,
     quantity: friday.tolerances.quantity,
     calls: calls.size,
-    needless: calls.count(call => call.finding == :hurried),
+    needless: calls.count(call => call.is_needless()),
     held: friday.held,
     missed: spent.missed,
     overpaid: spent.overpaid(),

@@ -1,5 +1,6 @@
 import test_tabs { open_tab, role }
 import ../office/diary { Diary }
+import ../office/samples { asked }
 import ./reading { numbers }
 
 test "a week's row has that week's calls and costs, not the running totals" with test_tabs {
@@ -16,7 +17,7 @@ test "a week's row has that week's calls and costs, not the running totals" with
   tab.click(role(:tab, "Week by week"))
   expect tab.has_text(role(:tabpanel), "The first week hasn't ended yet.")
   for _ in 0..week { tab.click("Next week") }
-  needless = calls.count(call => call.finding == :hurried)
+  needless = calls.count(call => asked(call).finding == :hurried)
   expect numbers(tab, "tbody tr > *")[9 * (week - 1)..] == [
     week,
     3,
