@@ -19,16 +19,22 @@ pub view Desks() {
   )
 
   <section class="panel">
-    <hgroup>
-      <h2>"Who calls whom"</h2>
-      <p>
-        "Drag a site to another clerk. Each calls first where the most discount is about to be lost."
-      </p>
-    </hgroup>
+    <header>
+      <hgroup>
+        <h2>"Who calls whom"</h2>
+        <p>
+          "Drag a site to another clerk. Each calls first where the most discount is about to be lost."
+        </p>
+      </hgroup>
+      <StatementChoice/>
+    </header>
     <div class="desks">
       for at, clerk in Clerk.all key clerk {
         <div class="desk {clerk.name}">
           <Workload clerk={clerk}/>
+          if session.office.statement_clerk == clerk {
+            <small class="duty">"A call a day goes to statements."</small>
+          }
           <sortable.Column
             board={@board}
             index={at}
@@ -50,6 +56,20 @@ pub view Desks() {
 
 fn move(moved: sortable.Move<Site>) {
   session.decide(:assign(moved.id, Clerk.all[moved.to.list], moved.to.index))
+}
+
+view StatementChoice() {
+  <label>
+    "Statement calls"
+    <select
+      disabled={session.is_over}
+      value={session.office.statement_clerk}
+      on.change={session.decide(:give_statements(value))}
+    >
+      <option value="">"Nobody"</option>
+      for clerk in Clerk.all { <option value={clerk.name}>{clerk.label}</option> }
+    </select>
+  </label>
 }
 
 view Workload(clerk: Clerk) {

@@ -4,7 +4,16 @@ import test_tabs { BrowserTab, css, open_tab, wait }
 with test_tabs
 
 // Each way that the page moves a quarter on.
-pub type Step = next_day | next_week | tick | apply | patience | call_first | pay_anyway | assign
+pub type Step =
+  | next_day
+  | next_week
+  | tick
+  | apply
+  | patience
+  | call_first
+  | pay_anyway
+  | assign
+  | statements
 
 pub fn take_step(tab: BrowserTab, step: Step) {
   match step {
@@ -21,6 +30,7 @@ pub fn take_step(tab: BrowserTab, step: Step) {
     :patience => tab.type("Call once the chance is under", "80")
     :call_first => for label in ["Hold 4229", "Call first"] { tab.click(label) }
     :pay_anyway => for label in ["Hold 4229", "Pay anyway", "Pay in full"] { tab.click(label) }
+    :statements => tab.type("Statement calls", "Ben")
     :assign => {
       tab.press_in("Move Tacoma", "space")
       tab.press("left")
@@ -48,6 +58,7 @@ test "a step from a quarter that's out of date isn't taken, and the page catches
   // A draft of the tolerances is hers to keep, so it's left out.
   quarter = css(".today, .figures, .patience + label .reading, .desk .name")
   shown = tab.texts(quarter)
+  expect tab.value("Statement calls") == ""
   tab.reload()
   expect tab.texts(quarter) == shown and shown.size == 9
 }

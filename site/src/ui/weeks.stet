@@ -53,6 +53,7 @@ pub view WeekTable() {
   </data_table.Table>
   <p class="legend">
     "A call was needless if all that it fetched was a paper already on its way. "
+    "A statement call counts as one, and is never needless. "
     "A week's late fees are less what its corrections took off earlier ones."
   </p>
 }
