@@ -15,7 +15,7 @@ import ./samples { asked }
 type Slider = Int where 0 <= it <= 50
 
 // A hold is picked by a count, since a generated Place would seldom be on hold.
-type Move =
+pub type Move =
   | tolerate(price: Slider, quantity: Slider)
   | call_below(Threshold)
   | assign(Site, Clerk)
@@ -23,14 +23,14 @@ type Move =
   | pay_anyway(pick: u8)
   | next_day
 
-type Moves = List<Move> where it.size <= 16
+pub type Moves = List<Move> where it.size <= 16
 
 fn picked(seen: Office, pick: u8) -> Place {
   places = seen.books.holds()
   places[Int(pick) % places.size]
 }
 
-fn decision_for(seen: Office, move: Move) -> Decision? {
+pub fn decision_for(seen: Office, move: Move) -> Decision? {
   match move {
     :tolerate(price, quantity) => Decision.tolerate(Tolerances { price, quantity })
     :call_below(threshold) => Decision.call_below(threshold)
