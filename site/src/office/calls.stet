@@ -30,7 +30,6 @@ pub fn queue(office: Office, held: [Hold]) -> List<Hold> {
   })
 }
 
-// The queue is worked out again for each call, since one call can clear several holds.
 pub fn make_todays(edit office: Office) {
   // Paying anyway is for the team leader alone.
   claim before Ledger.rule(ruling: chosen) { chosen != :pay_as_billed }
@@ -46,34 +45,95 @@ pub fn make_todays(edit office: Office) {
       and (hold.needs_call or asking.urgent.has(hold.place))
   }
 
-  for clerk in Clerk.all {
+  // No clerk makes more calls than their limit. At most one is a statement call, and only the clerk
+  // who was chosen makes that.
+  claim every clerk: Clerk { keeps_to_limits(clerk, old office, office.calls) }
+
+  for at, clerk in Clerk.all {
     invariant is_routine(old office, office)
-
-    var owes_statement = office.statement_clerk == clerk
-    for _ in 0..clerk.calls_a_day {
-      held = holds.all(office)
-      next = queue(office, held).first_where(hold => office.clerk_for(hold.site) == clerk)
-
-      // The statement has the first call that no urgent hold needs, or else none that day.
-      is_urgent = next is some(hold) and office.urgent.has(hold.place)
-      is_statements_turn = owes_statement and not is_urgent
-      if is_statements_turn { owes_statement = false }
-
-      topic = if is_statements_turn
-          and statements.supplier_to_call(office, held) is some(supplier) {
-        Topic.statement(supplier, go_through_statement(edit office, supplier))
+    invariant every other: Clerk {
+      if Int(other) < at {
+        keeps_to_limits(other, old office, office.calls)
       } else {
-        hold = next else break
-        Topic.hold(inquire(edit office, hold))
+        tally(other, office.calls) == tally(other, old office.calls)
       }
-
-      office.calls.push(Call { day: office.today, clerk, topic })
     }
+
+    take_turn(edit office, clerk)
+  }
+}
+
+// How many of these calls the clerk made, and how many of those were statement calls.
+spec fn tally(clerk: Clerk, made: [Call]) -> (Int, Int) {
+  (
+    made.count(call => call.clerk == clerk),
+    made.count(call => call.clerk == clerk and call.topic is :statement(_, _)),
+  )
+}
+
+spec fn keeps_to_limits(clerk: Clerk, morning: Office, made: [Call]) -> Bool {
+  (was, now) = (tally(clerk, morning.calls), tally(clerk, made))
+  now.0 - was.0 <= clerk.calls_a_day
+    and now.1 - was.1 <= if morning.statement_clerk == clerk { 1 } else { 0 }
+}
+
+// The queue is worked out again for each call, since one call can clear several holds.
+fn take_turn(edit office: Office, clerk: Clerk) {
+  claim is_routine(old office, office) and keeps_to_limits(clerk, old office, office.calls)
+  claim every other: Clerk {
+    other == clerk or tally(other, office.calls) == tally(other, old office.calls)
+  }
+
+  var owes_statement = office.statement_clerk == clerk
+  for made in 0..clerk.calls_a_day {
+    invariant is_routine(old office, office)
+    invariant every other: Clerk {
+      other == clerk or tally(other, office.calls) == tally(other, old office.calls)
+    }
+
+    invariant tally(clerk, office.calls).0 == tally(clerk, old office.calls).0 + made
+    invariant keeps_to_limits(clerk, old office, office.calls)
+    invariant if owes_statement {
+      office.statement_clerk == clerk
+        and tally(clerk, office.calls).1 == tally(clerk, old office.calls).1
+    }
+
+    held = holds.all(office)
+    next = queue(office, held).first_where(hold => office.clerk_for(hold.site) == clerk)
+
+    // The statement has the first call that no urgent hold needs, or else none that day.
+    is_urgent = next is some(hold) and office.urgent.has(hold.place)
+    is_for_statement = owes_statement and not is_urgent
+    if is_for_statement { owes_statement = false }
+
+    topic = if is_for_statement and statements.supplier_to_call(office, held) is some(supplier) {
+      Topic.statement(supplier, go_through_statement(edit office, supplier))
+    } else {
+      hold = next else break
+      Topic.hold(inquire(edit office, hold))
+    }
+
+    office.calls.push(Call { day: office.today, clerk, topic })
   }
 }
 
 // The holds are assessed again after each inquiry, since it may clear others, or leave its own.
 fn go_through_statement(edit office: Office, supplier: Supplier) -> List<Inquiry> {
+  claim is_routine(old office, office) and office.calls == old office.calls
+
+  // It takes only this supplier's overdue holds that need a call, and its copies.
+  claim before investigate(asking, hold) {
+    asking.deals[hold.place.order].supplier == supplier
+      and hold.needs_call
+      and (hold.is_overdue or hold.cause == :duplicate)
+  }
+
+  claim every place: Place {
+    if office.books.is_held(place) and office.deals[place.order].supplier == supplier {
+      not is_copy(office.books.orders[place.order].entries, place.entry)
+    }
+  }
+
   var inquiries = List<Inquiry>()
   for _ in 0..statements.holds_a_call {
     hold = statements.next_hold(office, holds.all(office), supplier) else break
@@ -88,6 +148,11 @@ fn go_through_statement(edit office: Office, supplier: Supplier) -> List<Inquiry
 }
 
 fn inquire(edit office: Office, hold: Hold) -> Inquiry {
+  proved require office.books.is_held(hold.place)
+  proved require (hold.cause == :duplicate)
+    == is_copy(office.books.orders[hold.place.order].entries, hold.place.entry)
+  claim is_routine(old office, office) and office.calls == old office.calls
+
   finding = investigate(edit office, hold)
   office.urgent.retain(place => place != hold.place)
   Inquiry { place: hold.place, finding }

@@ -14,8 +14,8 @@ pub data Offer { cents: Int, last_day: Day }
 // `waited` counts from the delivery, or for a missing order, from the day that it was placed.
 pub data Forecast { waited: Int, chance: Percent, expected_on: Day? }
 
-// `site` is who there is to call. A hold that no paper could mend has no forecast, and a copy has no
-// due day.
+// `site` is who there is to call. A hold that no paper could mend has no forecast, and a copy has
+// no due day.
 pub data Hold {
   place: Place,
   key number: Int,

@@ -1,4 +1,5 @@
 // One quarter in the office, with the team leader's decisions.
+import ../rules/fees
 import ../rules/ledger { Place, same_papers }
 import ../rules/order { only_cleared, only_ruled }
 import ../rules/tolerances { Tolerances }
@@ -35,6 +36,17 @@ pub type Quarter {
     every place: Place {
       if old @office.books.has(place) and not old @office.books.is_held(place) {
         @office.books.has(place) and @office.books.entry(place) == old @office.books.entry(place)
+      }
+    }
+  }
+  // Nor does anything add to its late fees.
+  claim every method {
+    every place: Place {
+      if old @office.books.has(place) and not old @office.books.is_held(place) {
+        every day: Int {
+          fees.charged_before(@office.books.orders[place.order], place.entry, day)
+            == fees.charged_before(old @office.books.orders[place.order], place.entry, day)
+        }
       }
     }
   }

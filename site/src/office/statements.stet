@@ -10,7 +10,7 @@ pub const holds_a_call = 3
 pub fn supplier_to_call(office: Office, held: [Hold]) -> Supplier? {
   claim (result is none) == every hold in held { not (hold.is_overdue and hold.needs_call) }
   claim if result is some(chosen) {
-    every other: Supplier {
+    held.any(hold => is_for(office, hold, chosen)) and every other: Supplier {
       most = overdue_sum(office, held, chosen)
       theirs = overdue_sum(office, held, other)
       not held.any(hold => is_for(office, hold, other))
@@ -54,5 +54,7 @@ fn is_for(office: Office, hold: Hold, supplier: Supplier) -> Bool {
 }
 
 fn overdue_sum(office: Office, held: [Hold], supplier: Supplier) -> Int {
+  claim result == held.filter(hold => is_for(office, hold, supplier)).sum(hold => hold.amount)
+
   held.sum(hold => if is_for(office, hold, supplier) { hold.amount } else { 0 })
 }

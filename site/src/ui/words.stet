@@ -6,7 +6,9 @@ import ../rules/papers { Authority }
 pub fn dollars(cents: Size) -> Text { "${((cents + 50) / 100).with_commas()}" }
 
 // For a change that can go either way. One that rounds to nothing has no sign.
-pub fn signed_dollars(cents: Int) -> Text { "{if cents <= -50 { "−" } else { "" }}{dollars(cents.abs())}" }
+pub fn signed_dollars(cents: Int) -> Text {
+  "{if cents <= -50 { "−" } else { "" }}{dollars(cents.abs())}"
+}
 
 pub fn exact_dollars(cents: Size) -> Text {
   "${(cents / 100).with_commas()}.{(cents % 100).zero_pad(2)}"
