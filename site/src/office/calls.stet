@@ -121,6 +121,11 @@ fn take_turn(edit office: Office, clerk: Clerk) {
 fn go_through_statement(edit office: Office, supplier: Supplier) -> List<Inquiry> {
   claim is_routine(old office, office) and office.calls == old office.calls
 
+  // Each hold is as it's assessed at that moment.
+  claim before investigate(asking, hold) {
+    asking.books.is_held(hold.place) and hold == holds.assess(asking, hold.place)
+  }
+
   // It takes only this supplier's overdue holds that need a call, and its copies.
   claim before investigate(asking, hold) {
     asking.deals[hold.place.order].supplier == supplier

@@ -47,6 +47,8 @@ pub fn Office.new(take all: List<Deal>, today: Day) -> Office {
   var books = Ledger(opening_tolerances)
   for id, deal in all {
     invariant books.orders.size == id
+
+    // The books start with each deal's lines and no papers, which is why they're truthful.
     invariant every at, order in books.orders {
       order.lines == all[at].lines and order.entries.is_empty() and order.receipts.is_empty()
     }
@@ -91,6 +93,7 @@ pub fn Office.open_mail(edit self) {
     }
 
     for at, invoice in @deals[id].invoices {
+      // Billing is routine too, as in the two loops above.
       invariant is_routine(old self, self)
       invariant every done in 0..id { has_todays_mail(self, done) }
       invariant has_mail_up_to(self, id, @deals[id].deliveries.size, at)
