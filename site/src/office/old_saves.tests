@@ -63,3 +63,19 @@ test "an old save has the same verdicts, calls, settlements, discounts and overp
   mix_settlements(edit digest, played.office)
   expect (digest, played.costs().missed, played.costs().overpaid()) == expected
 }
+
+// These figures are from the release that had late fees and statement calls, but no "Accept
+// prices".
+test "a save with statement calls has the same verdicts, settlements and costs" {
+  (seed, expected) =
+    each((2, (990403763, 374970, 507064, 96707)), (218, (299917556, 433886, 513445, 115619)))
+  notes = decisions.replace("[\n", `[{"day": 22, "decision": {"give_statements": "ben"}},`)
+  played = json.decode<Diary>(`{"today": 65, "seed": ` + "{seed}, \"notes\": {notes}}").replay()
+  expect played.office.calls.any(call => call.topic is :statement(_, _))
+
+  var digest = 0
+  mix_verdicts(edit digest, played.office)
+  mix_settlements(edit digest, played.office)
+  costs = played.costs()
+  expect (digest, costs.missed, costs.overpaid(), costs.late_fees) == expected
+}
