@@ -1,5 +1,5 @@
 // All the orders, and the tolerances in force. Nothing outside this file can change either.
-import ./order { Order, only_cleared, only_ruled }
+import ./order { Order, only_cleared, only_ruled, only_settled }
 import ./papers { Authority, Day, Entry, Invoice, Receipt, Ruling }
 import ./tolerances { Line, Tolerances }
 
@@ -88,6 +88,20 @@ pub fn Ledger.set_tolerances(edit self, limits: Tolerances, day: Day) {
 
   @tolerances = limits
   for edit order in @orders { order.check_holds(limits, day) }
+}
+
+pub fn Ledger.accept_prices(edit self, id: Int, day: Day) {
+  require 0 <= id < @orders.size
+  claim only_settled(
+    old @orders[id].entries,
+    @orders[id].entries,
+    Authority.price_accepted(@tolerances),
+    day,
+  )
+  claim @orders[id].is_checked(Tolerances { ..@tolerances, price: 20 })
+  claim every other in 0..@orders.size { other == id or @orders[other] == (old @orders)[other] }
+
+  @orders[id].accept_prices(@tolerances, day)
 }
 
 pub fn Ledger.rule(edit self, place: Place, ruling: Ruling, day: Day) {

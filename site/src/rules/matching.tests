@@ -17,12 +17,14 @@ table Price | cents: Int {
   agreed    | 100
   dear      | 101
   dearer    | 102
+  dearest   | 103
 }
 
 table Slack | price: Int | quantity: Int {
   exact     | 0          | 0
   on_price  | 10         | 0
   on_both   | 10         | 100
+  loose     | 30         | 0
 }
 
 type Truck = first | second | third
@@ -33,6 +35,7 @@ type Step =
   | bill(Truck, bolts: Load, nuts: Load, nut_price: Price)
   | tolerate(Slack)
   | rule(Truck, Ruling)
+  | accept_prices
 
 const ordered = Line { units: 20, price: 100 }
 
@@ -59,6 +62,16 @@ fn Model.passes(self, item: Int, line: Line) -> Bool {
   highest_price = ordered.price + ordered.price * @limits.price / 1000
   may_be_missing = line.units * @limits.quantity / 1000
   line.units == 0 or (line.price <= highest_price and line.units - may_be_missing <= @left(item))
+}
+
+// The hold would clear if its nuts were at the order's price, and they're at most 2% above that.
+fn Model.is_acceptable(self, at: Int) -> Bool {
+  (bolts, nuts) = (@bills[at].lines[0], @bills[at].lines[1])
+  may_clear = @is_filed and @bills[at].outcome is none and not @is_repeat(at)
+  may_clear
+    and @passes(0, bolts)
+    and @passes(1, Line { ..nuts, price: ordered.price })
+    and (nuts.units == 0 or nuts.price <= 102)
 }
 
 fn Model.settle(edit self, at: Int, authority: Authority, day: Int) {
@@ -118,6 +131,13 @@ fn take_step(edit model: Model, edit books: Ledger, step: Step, day: Int) {
         is some(at) {
       if model.bills[at].outcome is none { model.settle(at, :person(ruling), day) }
       books.rule(Place { order: 0, entry: at }, ruling, day)
+    }
+    :accept_prices => {
+      for at in 0..model.bills.size {
+        if model.is_acceptable(at) { model.settle(at, :price_accepted(model.limits), day) }
+      }
+
+      books.accept_prices(0, day)
     }
   }
 

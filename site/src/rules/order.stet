@@ -21,10 +21,11 @@ pub type Order {
     every earlier in 0..at { @receipts[earlier].delivered_on != receipt.delivered_on }
   }
   claim every receipt in @receipts { receipt.delivered_on <= receipt.reported_on }
-  // An invoice clears automatically only when every line is within the tolerances.
+  // An invoice clears automatically only when every line is within the tolerances. Its price is
+  // accepted only when no line is more than 2.0% too dear, and its units are within theirs.
   claim every entry in @entries { is_justified(entry, @lines) }
   claim if @filed_on is none {
-    every entry in @entries { entry.settlement?.authority is not some(:automatic(_)) }
+    every entry in @entries { entry.settlement?.authority is none | some(:person(_)) }
   }
   // The harm: nothing is paid for twice, or without being ordered and received, unless someone
   // chose to take that risk.
@@ -34,8 +35,8 @@ pub type Order {
       paid <= @lines[item].units and paid <= @receipts.sum(receipt => receipt.units_of(item))
     }
   }
-  // An invoice that's billed twice never clears automatically, and unless it's paid anyway, no unit
-  // is paid for on it.
+  // An invoice that's billed twice never clears automatically or has its price accepted, and unless
+  // it's paid anyway, no unit is paid for on it.
   claim every at, entry in @entries {
     if is_copy(@entries, at) { is_unpaid_or_paid_anyway(entry) }
   }
@@ -75,16 +76,22 @@ spec fn is_unpaid_or_paid_anyway(entry: Entry) -> Bool {
 spec fn took_a_risk(entry: Entry) -> Bool {
   settled = entry.settlement else return false
   match settled.authority {
-    :automatic(limits) => limits.quantity > 0
+    :automatic(limits) | :price_accepted(limits) => limits.quantity > 0
     :person(ruling) => ruling == :pay_as_billed
   }
 }
 
-// If the invoice cleared automatically, it was paid as billed, and no line was too dear or had too
-// few received units behind it. This is worded apart from `Tolerances.allows`, so as to check it.
+// If the invoice cleared automatically or had its price accepted, it was paid as billed, and no
+// line was too dear or had too few received units behind it. This is worded apart from
+// `Tolerances.allows` and `Authority.limits`, so as to check them.
 spec fn is_justified(entry: Entry, ordered: [Line]) -> Bool {
   settled = entry.settlement else return true
-  :automatic(limits) = settled.authority else return true
+  limits = match settled.authority {
+    :automatic(in_force) => in_force
+    :price_accepted(in_force) => Tolerances { ..in_force, price: 20 }
+    :person(_) => return true
+  }
+
   settled.payments.size == ordered.size and every item, paid in settled.payments {
     entry.invoice.lines.get(item) == paid.line
       and paid.supported * 1000 >= paid.line.units * (1000 - limits.quantity)
@@ -118,11 +125,16 @@ spec fn is_within_its_bill(entry: Entry) -> Bool {
 
 // Each entry is as it was, or was on hold and cleared on this day under these tolerances.
 pub spec fn only_cleared(before: [Entry], after: [Entry], limits: Tolerances, day: Day) -> Bool {
+  only_settled(before, after, Authority.automatic(limits), day)
+}
+
+// Each entry is as it was, or was on hold and was settled on this day on this authority.
+pub spec fn only_settled(before: [Entry], after: [Entry], authority: Authority, day: Day) -> Bool {
   after.size == before.size and every at in 0..before.size {
     after[at] == before[at]
       or (before[at].is_held()
         and after[at].invoice == before[at].invoice
-        and after[at].was_settled(Authority.automatic(limits), day))
+        and after[at].was_settled(authority, day))
   }
 }
 
@@ -252,17 +264,47 @@ pub fn Order.receive(edit self, take receipt: Receipt, limits: Tolerances) {
   @check_holds(limits, day)
 }
 
-// Clears the holds that match, oldest first. Once through is enough, since clearing one only ever
-// leaves fewer units for the others.
 pub fn Order.check_holds(edit self, limits: Tolerances, day: Day) {
   claim @is_checked(limits)
   claim only_cleared(old @entries, @entries, limits, day)
+  claim every at in 0..@entries.size { has_had_its_turn(old self, @entries, at, limits) }
+
+  @settle_matches(limits, :automatic(limits), day)
+}
+
+// Pays the holds that would clear under the tolerances in force, if the one on price were 2.0%.
+pub fn Order.accept_prices(edit self, in_force: Tolerances, day: Day) {
+  spec widened = Tolerances { ..in_force, price: 20 }
+  claim @is_checked(widened)
+  claim only_settled(old @entries, @entries, Authority.price_accepted(in_force), day)
+  claim every at in 0..@entries.size { has_had_its_turn(old self, @entries, at, widened) }
+  claim if (old self).is_checked(in_force) { @is_checked(in_force) }
+
+  @settle_matches(in_force.accepting_prices(), :price_accepted(in_force), day)
+}
+
+pub fn Order.has_prices_to_accept(self, in_force: Tolerances) -> Bool {
+  claim result == not @is_checked(Tolerances { ..in_force, price: 20 })
+
+  any at in 0..@entries.size { @is_ready(at, in_force.accepting_prices()) }
+}
+
+fn Order.is_ready(self, at: Int, limits: Tolerances) -> Bool {
+  @entries[at].is_held() and not @is_duplicate(at) and @matches(@entries[at].invoice, limits)
+}
+
+// Settles the holds that match, oldest first. Once through is enough, since settling one only ever
+// leaves fewer units for the others.
+fn Order.settle_matches(edit self, limits: Tolerances, authority: Authority, day: Day) {
+  proved require authority.limits() == limits
+  claim @is_checked(limits)
+  claim only_settled(old @entries, @entries, authority, day)
 
   // A hold that matches is passed over only if an older one has cleared, and so taken its units.
   claim every at in 0..@entries.size { has_had_its_turn(old self, @entries, at, limits) }
 
   for at in 0..@entries.size {
-    invariant only_cleared(old @entries, @entries, limits, day)
+    invariant only_settled(old @entries, @entries, authority, day)
     invariant @entries[at..] == (old @entries)[at..]
     invariant every done in 0..at { has_had_its_turn(old self, @entries, done, limits) }
     invariant every done in 0..at {
@@ -270,9 +312,7 @@ pub fn Order.check_holds(edit self, limits: Tolerances, day: Day) {
         or not (@entries[done].is_held() and @should_clear(@entries[done].invoice, limits))
     }
 
-    if @entries[at].is_held() and not @is_duplicate(at) and @matches(@entries[at].invoice, limits) {
-      @settle(at, :automatic(limits), day)
-    }
+    if @is_ready(at, limits) { @settle(at, authority, day) }
   }
 }
 
@@ -300,7 +340,7 @@ pub fn Order.rule(edit self, at: Int, ruling: Ruling, day: Day) {
 
 fn Order.settle(edit self, at: Int, authority: Authority, day: Day) {
   proved require 0 <= at < @entries.size and @entries[at].is_held()
-  proved require if authority is :automatic(limits) {
+  proved require if authority.limits() is some(limits) {
     not is_copy(@entries, at) and @should_clear(@entries[at].invoice, limits)
   }
 
@@ -318,7 +358,10 @@ fn Order.payment(self, at: Int, item: Int, authority: Authority) -> Payment {
   billed = @entries[at].invoice.lines[item]
   supported = @support(at, item)
   match authority {
-    :automatic(_) | :person(:pay_as_billed) => Payment { line: billed, supported }
+    :automatic(_) | :price_accepted(_) | :person(:pay_as_billed) => Payment {
+      line: billed,
+      supported,
+    }
     :person(:pay_what_matches) => {
       price = min(billed.price, @lines[item].price)
       Payment { line: Line { units: supported, price }, supported }

@@ -119,3 +119,41 @@ test "a correction doesn't raise a price that was below the order's" {
   order.rule(0, :pay_what_matches, 4)
   expect order.entries[0].settlement?.amount() == 90 * 1000 + 40 * 450
 }
+
+test "a price that's exactly 2.0% above the order's is accepted, and a cent more isn't" {
+  (nut_price, is_accepted) = each((501, true), (510, true), (511, false))
+  var order = hardware()
+  order.receive(receipt(100, 40), exact)
+  order.bill(invoice(100, 40, nut_price: nut_price), exact)
+  expect order.has_prices_to_accept(exact) == is_accepted
+  order.accept_prices(exact, 4)
+  expect held(order) == [not is_accepted] and not order.has_prices_to_accept(exact)
+  if is_accepted {
+    expect order.entries[0].settlement?.amount() == 100_000 + 40 * nut_price
+  }
+}
+
+test "of two dear invoices that want the same units, the older is accepted, and never a copy" {
+  var order = hardware()
+  order.receive(receipt(50, 20), exact)
+  for delivered_on in [0, 0, 1] {
+    order.bill(invoice(50, 20, nut_price: 505, delivered_on: delivered_on), exact)
+  }
+
+  order.accept_prices(exact, 4)
+  expect held(order) == [false, true, true]
+
+  // Accepting acts once, so the next receipt doesn't clear the third.
+  order.receive(receipt(50, 20, delivered_on: 1), exact)
+  expect held(order) == [false, true, true]
+  order.accept_prices(exact, 5)
+  expect held(order) == [false, true, false]
+}
+
+test "no price is accepted until the order is on file" {
+  var order = unfiled_hardware()
+  order.receive(receipt(100, 40), exact)
+  order.bill(invoice(100, 40, nut_price: 505), exact)
+  order.accept_prices(exact, 4)
+  expect held(order) == [true] and not order.has_prices_to_accept(exact)
+}

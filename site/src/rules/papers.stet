@@ -22,7 +22,17 @@ pub fn Invoice.amount(self) -> Int { @lines.sum(line => line.amount()) }
 // What a person can decide about an invoice that doesn't match.
 pub type Ruling = pay_as_billed | pay_what_matches | cancel
 
-pub type Authority = automatic(Tolerances) | person(Ruling)
+// The first two have the tolerances that were in force.
+pub type Authority = automatic(Tolerances) | price_accepted(Tolerances) | person(Ruling)
+
+// What an invoice has to be within, to be settled on this authority. A ruling needs no match.
+pub fn Authority.limits(self) -> Tolerances? {
+  match self {
+    :automatic(limits) => limits
+    :price_accepted(limits) => limits.accepting_prices()
+    :person(_) => none
+  }
+}
 
 // `supported` is how many of the paid units were each given a received unit of their own.
 pub data Payment { line: Line, supported: Units } where supported <= line.units

@@ -35,3 +35,6 @@ pub fn Tolerances.allows(self, billed: Line, agreed: Cents, supported: Units) ->
 
   @allows_price(billed, agreed) and @allows_quantity(billed, supported)
 }
+
+// What "Accept prices" goes by: up to 2.0% on price, and the same tolerance on units.
+pub fn Tolerances.accepting_prices(self) -> Tolerances { Tolerances { ..self, price: 20 } }

@@ -57,6 +57,7 @@ pub fn settlement(authority: Authority, payout: Payout) -> Text {
       in_force = "{percent(limits.price)} on price and {percent(limits.quantity)} on units"
       "{paid}. Every line was within the tolerances then in force: {in_force}."
     }
+    :price_accepted(_) => "{paid}, when you accepted the supplier's prices."
     :person(:pay_as_billed) => "{paid}, on your say-so."
     :person(:pay_what_matches) => "{paid}, once a clerk had the supplier correct it."
     :person(:cancel) => "A clerk had the supplier cancel it on {calendar.date(payout.day)}."

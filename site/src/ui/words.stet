@@ -23,6 +23,7 @@ pub fn order_number(id: Int) -> Text { "PO-{7000 + id}" }
 pub fn outcome(authority: Authority) -> Str {
   match authority {
     :automatic(_) => "Matched"
+    :price_accepted(_) => "Price accepted"
     :person(:pay_as_billed) => "Paid anyway"
     :person(:pay_what_matches) => "Corrected"
     :person(:cancel) => "Canceled"
