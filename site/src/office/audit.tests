@@ -2,14 +2,16 @@
 import json
 import ../rules/ledger { Place }
 import ../rules/tolerances { Tolerances }
-import ../world/cast { Clerk, Site }
+import ../world/cast { Clerk, Site, Supplier }
 import ./diary { Diary, Note }
 import ./office { Office, Threshold }
 import ./quarter { Decision, Quarter }
 import ./calls
 import ./costs
 import ./holds
+import ./payouts
 import ./preview
+import ./prices { Acceptance }
 import ./samples { asked }
 
 type Slider = Int where 0 <= it <= 50
@@ -21,6 +23,7 @@ pub type Move =
   | assign(Site, Clerk)
   | call_first(pick: u8, is_urgent: Bool)
   | pay_anyway(pick: u8)
+  | accept_prices(Supplier)
   | next_day
 
 pub type Moves = List<Move> where it.size <= 16
@@ -37,6 +40,7 @@ pub fn decision_for(seen: Office, move: Move) -> Decision? {
     :assign(site, clerk) => Decision.assign(site, clerk, 0)
     :call_first(pick, is_urgent) => Decision.set_urgent(picked(seen, pick), is_urgent)
     :pay_anyway(pick) => Decision.pay_anyway(picked(seen, pick))
+    :accept_prices(supplier) => Decision.accept_prices(supplier)
     :next_day => none
   }
 }
@@ -99,6 +103,28 @@ fn audit_preview(before: Office, after: Office) {
   expect shown.discounts == at_stake(before) - at_stake(after)
 }
 
+// She pays what the question said, and just the supplier's holds that 2.0% on price would clear.
+fn audit_acceptance(before: Office, after: Office, supplier: Supplier) {
+  var loosened = copy before.books
+  loosened.set_tolerances(Tolerances { ..loosened.tolerances, price: 20 }, before.today)
+  paid = holds.all(before).filter(hold => not after.books.is_held(hold.place))
+  expect paid.all(hold => hold.cause == :price)
+  expect paid.map(hold => hold.place) == before.books.holds().filter(place => {
+    before.deals[place.order].supplier == supplier and not loosened.is_held(place)
+  })
+
+  made = paid.filter_map(hold => payouts.payout_on(after, hold.place))
+  expect prices.preview(before, supplier) == Acceptance {
+    count: made.size,
+    billed: made.sum(payout => payout.settled),
+    overpriced: costs.to_date(after).overpriced - costs.to_date(before).overpriced,
+    discounts: made.sum(payout => payout.earned),
+  }
+
+  expect prices.can_accept(before, supplier) == (paid.size > 0)
+  expect not prices.can_accept(after, supplier)
+}
+
 fn overdue(seen: Office) -> Int { holds.all(seen).count(hold => hold.is_overdue) }
 
 fn at_stake(seen: Office) -> Int { holds.all(seen).sum(hold => hold.offer.left_on(seen.today)) }
@@ -115,6 +141,7 @@ test "whatever she decides, the mail, the calls, the preview, the yardstick and 
       lived.decide(decision)
       notes.push(Note { day: before.today, decision })
       if decision is :tolerate(_) { audit_preview(before, lived.office) }
+      if decision is :accept_prices(supplier) { audit_acceptance(before, lived.office, supplier) }
     } else {
       lived.finish_day()
       audit_calls(before, lived.office)
@@ -143,5 +170,20 @@ test "paying a copy anyway overpays by all of it, and makes no difference to any
     lived.decide(:pay_anyway(repeat.place))
     expect lived.costs().overpaid() == overpaid + repeat.amount
     expect holds.all(lived.office) == others
+  }
+}
+
+test "with a backlog, and any tolerances, each supplier's prices are accepted as previewed" (
+  seed: u32,
+  price: Slider,
+  quantity: Slider,
+) {
+  set_time_limit(120s)
+  var lived = Diary { seed, today: 25 }.replay()
+  lived.decide(:tolerate(Tolerances { price, quantity }))
+  for supplier in Supplier.all {
+    before = copy lived.office
+    lived.decide(:accept_prices(supplier))
+    audit_acceptance(before, lived.office, supplier)
   }
 }

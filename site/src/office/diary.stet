@@ -17,6 +17,12 @@ spec fn only_pays_as_noted(replayed: Quarter, notes: [Note]) -> Bool {
       any note in notes { note.decision == :pay_anyway(place) }
     }
   }
+    and every place: Place {
+      if replayed.office.books.is_price_accepted(place) {
+        supplier = replayed.office.deals[place.order].supplier
+        any note in notes { note.decision == :accept_prices(supplier) }
+      }
+    }
 }
 
 pub fn Diary.replay(self) -> Quarter {

@@ -43,6 +43,7 @@ pub data Office {
 pub fn Office.new(take all: List<Deal>, today: Day) -> Office {
   claim result.today == today and is_truthful(result)
   claim every place: Place { not result.books.is_paid_anyway(place) }
+  claim every place: Place { not result.books.is_price_accepted(place) }
 
   var books = Ledger(opening_tolerances)
   for id, deal in all {

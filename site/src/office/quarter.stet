@@ -4,11 +4,12 @@ import ../rules/ledger { Place, same_papers }
 import ../rules/order { only_cleared, only_ruled }
 import ../rules/tolerances { Tolerances }
 import ../world/calendar
-import ../world/cast { Clerk, Site }
+import ../world/cast { Clerk, Site, Supplier }
 import ../world/deals
 import ./calls
 import ./costs { Costs }
 import ./office { Office, Threshold }
+import ./prices
 import ./routine { is_truthful, keeps_settings }
 
 pub type Decision =
@@ -18,6 +19,7 @@ pub type Decision =
   | set_urgent(place: Place, is_urgent: Bool)
   | pay_anyway(Place)
   | give_statements(Clerk?)
+  | accept_prices(Supplier)
 
 // How things stood when a day ended. The costs are since the quarter began.
 pub data Evening { ours: Costs, yardstick: Costs, held: Size, tolerances: Tolerances }
@@ -50,23 +52,30 @@ pub type Quarter {
       }
     }
   }
-  // It takes a decision to change a setting, or to pay an invoice anyway.
+  // It takes a decision to change a setting, to pay an invoice anyway, or to accept its price.
   claim every method except [decide] { keeps_settings(old @office, @office) }
   claim every method except [decide] {
     every place: Place {
       if @office.books.is_paid_anyway(place) { old @office.books.is_paid_anyway(place) }
     }
   }
+  claim every method except [decide] {
+    every place: Place {
+      if @office.books.is_price_accepted(place) { old @office.books.is_price_accepted(place) }
+    }
+  }
 
 pub fn Quarter.new(seed: Int) -> Quarter {
   claim result.office.today == 0
   claim every place: Place { not result.office.books.is_paid_anyway(place) }
+  claim every place: Place { not result.office.books.is_price_accepted(place) }
 
   var opened = Office(deals.invent(seed), calendar.first_day)
   end_day(edit opened)
   while opened.today < 0 {
     invariant opened.today <= 0 and is_truthful(opened)
     invariant every place: Place { not opened.books.is_paid_anyway(place) }
+    invariant every place: Place { not opened.books.is_price_accepted(place) }
 
     opened.open_mail()
     end_day(edit opened)
@@ -140,6 +149,7 @@ spec fn is_carried_out(decision: Decision, was: Office, now: Office) -> Bool {
         }
       }
     :give_statements(statement_clerk) => now == Office { ..was, statement_clerk }
+    :accept_prices(supplier) => prices.are_accepted(supplier, was, now)
   }
 }
 
@@ -160,6 +170,14 @@ pub fn Quarter.decide(edit self, decision: Decision) {
     }
   }
 
+  // Nor is a price accepted, unless she chose that invoice's supplier.
+  claim every place: Place {
+    if @office.books.is_price_accepted(place) {
+      old @office.books.is_price_accepted(place)
+        or decision == :accept_prices(@office.deals[place.order].supplier)
+    }
+  }
+
   if @is_over() { return }
   match decision {
     :tolerate(limits) => @office.books.set_tolerances(limits, @office.today)
@@ -173,6 +191,7 @@ pub fn Quarter.decide(edit self, decision: Decision) {
       if @office.books.is_held(place) { @office.books.rule(place, :pay_as_billed, @office.today) }
     }
     :give_statements(clerk) => @office.statement_clerk = clerk
+    :accept_prices(supplier) => prices.accept(edit @office, supplier)
   }
 }
 

@@ -38,6 +38,10 @@ pub spec fn Ledger.is_paid_anyway(self, place: Place) -> Bool {
   @has(place) and @entry(place).settlement?.authority == Authority.person(:pay_as_billed)
 }
 
+pub spec fn Ledger.is_price_accepted(self, place: Place) -> Bool {
+  @has(place) and @entry(place).settlement?.authority is some(:price_accepted(_))
+}
+
 pub fn Ledger.new(limits: Tolerances) -> Ledger { Ledger { tolerances: limits } }
 
 pub fn Ledger.add_order(edit self, take lines: List<Line>) {

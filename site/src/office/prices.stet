@@ -1,0 +1,64 @@
+// Accepting one supplier's prices, and what that would pay.
+import ../rules/order { only_settled }
+import ../rules/papers { Authority }
+import ../rules/tolerances { Tolerances }
+import ../world/cast { Supplier }
+import ./costs
+import ./holds
+import ./office { Office }
+
+// The sums are in cents.
+pub data Acceptance { count: Int, billed: Int, overpriced: Int, discounts: Int }
+
+// Only this supplier's holds were paid, today, and none is left that 2.0% on price would pass.
+pub spec fn are_accepted(supplier: Supplier, was: Office, now: Office) -> Bool {
+  now == Office { ..was, books: now.books }
+    and now.books.tolerances == was.books.tolerances
+    and now.books.orders.size == was.books.orders.size
+    and every id in 0..was.books.orders.size { is_dealt_with(id, supplier, was, now) }
+}
+
+spec fn is_dealt_with(id: Int, supplier: Supplier, was: Office, now: Office) -> Bool {
+  require 0 <= id < was.books.orders.size and id < now.books.orders.size
+
+  (before, after) = (was.books.orders[id], now.books.orders[id])
+  in_force = was.books.tolerances
+  if was.deals.get(id)?.supplier == supplier {
+    only_settled(before.entries, after.entries, Authority.price_accepted(in_force), was.today)
+      and after.is_checked(Tolerances { ..in_force, price: 20 })
+  } else {
+    after == before
+  }
+}
+
+pub fn accept(edit office: Office, supplier: Supplier) {
+  claim are_accepted(supplier, old office, office)
+
+  for id in 0..office.books.orders.size {
+    if office.deals[id].supplier == supplier { office.books.accept_prices(id, office.today) }
+  }
+}
+
+pub fn can_accept(office: Office, supplier: Supplier) -> Bool {
+  spec widened = Tolerances { ..office.books.tolerances, price: 20 }
+  claim result == any id, order in office.books.orders {
+    office.deals.get(id)?.supplier == supplier and not order.is_checked(widened)
+  }
+
+  any id, order in office.books.orders {
+    office.deals[id].supplier == supplier and order.has_prices_to_accept(office.books.tolerances)
+  }
+}
+
+// It's tried on a copy, since one hold may take the units that another would need.
+pub fn preview(take trial: Office, supplier: Supplier) -> Acceptance {
+  held = trial.books.holds()
+  accept(edit trial, supplier)
+  paid = held.filter(place => not trial.books.is_held(place))
+  Acceptance {
+    count: paid.size,
+    billed: paid.sum(place => trial.books.entry(place).invoice.amount()),
+    overpriced: paid.sum(place => costs.paid_above_order(trial, place)),
+    discounts: paid.sum(place => holds.offer_on(trial, place).left_on(trial.today)),
+  }
+}
