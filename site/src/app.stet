@@ -4,6 +4,7 @@ import widgets/tooltips
 import ./office/calls
 import ./office/diary { Diary }
 import ./office/preview
+import ./office/prices
 import ./office/quarter { Quarter }
 import ./rules/ledger { Ledger }
 import ./ui/bulletin { Bulletin }
@@ -17,15 +18,17 @@ import ./ui/session
 import ./ui/lanes { Lanes }
 import ./ui/masthead { Masthead }
 
-// Nothing on the page pays an invoice anyway until the team leader has confirmed it, and nothing
-// makes a decision by another route, apart from replaying her saved ones.
+// Nothing on the page pays an invoice anyway or accepts prices until the team leader has confirmed
+// it, and nothing makes a decision by another route, apart from replaying her saved ones.
 claim before session.decide(decision) {
-  decision is not :pay_anyway(_) or dialog.confirm returned true
+  decision is not :pay_anyway(_) | :accept_prices(_) or dialog.confirm returned true
 }
 
 // That holds for what reaches the quarter too. Only a replay makes a new quarter.
 claim before Quarter.decide(_, decision) {
-  decision is not :pay_anyway(_) or dialog.confirm returned true or Quarter.new returned _
+  decision is not :pay_anyway(_) | :accept_prices(_)
+    or dialog.confirm returned true
+    or Quarter.new returned _
 }
 
 claim never uses Quarter.decide except [session.decide, Diary.replay]
@@ -35,6 +38,9 @@ claim never uses Quarter.decide except [session.decide, Diary.replay]
 // books.
 claim never uses Ledger.rule except [calls.make_todays, Quarter.decide]
 claim never uses Ledger.set_tolerances except [preview.release, Quarter.decide]
+
+// The same goes for accepting prices.
+claim never uses Ledger.accept_prices except [prices.preview, Quarter.decide]
 
 // Nothing erases her quarter until she has said yes to a question that tells her so.
 claim before session.start_over(_) {

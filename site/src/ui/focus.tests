@@ -38,6 +38,7 @@ test "an invoice can be paid anyway with only the keyboard, and the focus stays 
 data Journey { today: QuarterDay = 0, presses: List<Text>, home: Text }
 
 const price = "Price above the order"
+const accept = "Accept prices from Dunmore Chemical"
 
 // Each way that a press removes or disables its own control, or the one that opened its dialog.
 const journeys: List<Journey> = [
@@ -47,6 +48,8 @@ const journeys: List<Journey> = [
   Journey { presses: ["INV-4167", "Call first", "Close"], home: "[role=tabpanel]" },
   Journey { presses: ["INV-4167", "Pay anyway", "Cancel"], home: ".invoice" },
   Journey { presses: ["INV-4167", "Pay anyway", "Pay in full", "Close"], home: "[role=tabpanel]" },
+  Journey { presses: ["Suppliers", accept, "Cancel"], home: "tbody" },
+  Journey { presses: ["Suppliers", accept, "Accept and pay"], home: "tbody" },
   Journey { presses: ["Start over", "With new invoices", "Go back"], home: ".clock" },
   Journey { today: 64, presses: ["Next day"], home: ".clock" },
   Journey { today: 64, presses: ["Next week"], home: ".clock" },

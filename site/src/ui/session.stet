@@ -21,6 +21,9 @@ pub var pace = Pace.normal
 // The invoice that's being read. The clock waits meanwhile.
 pub var opened: Place? = none
 
+// She's being asked whether to accept a supplier's prices. The clock waits for that too.
+var is_asking = false
+
 // What's saved couldn't be read, and she has done nothing yet in the quarter that stands in for it.
 // The slot has `found` a value once she has, even if that couldn't be saved.
 pub live is_save_unreadable = @saved.is_unreadable and @saved.found is none
@@ -32,7 +35,7 @@ pub live held = holds.all(@office)
 pub live overdue_count = @held.count(hold => hold.is_overdue)
 
 task keep_time {
-  run while @is_running and @opened is none
+  run while @is_running and @opened is none and not @is_asking
   restart on @pace
 
   loop {
@@ -48,6 +51,8 @@ pub fn set_pace(chosen: Pace) { @pace = chosen }
 pub fn open_invoice(place: Place) { @opened = place }
 
 pub fn close_invoice() { @opened = none }
+
+pub fn set_asking(is_asking: Bool) { @is_asking = is_asking }
 
 pub fn advance(days: Int) {
   for _ in 0..days { @current.finish_day() }
@@ -71,11 +76,12 @@ fn save(next: Diary) -> ignorable Bool {
     true
   })
 
-  if not is_saved {
-    toasts.show("Another tab had changed the quarter, so nothing was done.", kind: :warning)
-  }
-
+  if not is_saved { say_overtaken() }
   is_saved
+}
+
+pub fn say_overtaken() {
+  toasts.show("Another tab had changed the quarter, so nothing was done.", kind: :warning)
 }
 
 pub fn start_over(with_new_mail: Bool) {

@@ -1,5 +1,5 @@
 import json
-import test_tabs { BrowserTab, css, open_tab, wait }
+import test_tabs { BrowserTab, css, open_tab, role, wait }
 
 with test_tabs
 
@@ -14,6 +14,7 @@ pub type Step =
   | pay_anyway
   | assign
   | statements
+  | accept_prices
 
 pub fn take_step(tab: BrowserTab, step: Step) {
   match step {
@@ -31,6 +32,10 @@ pub fn take_step(tab: BrowserTab, step: Step) {
     :call_first => for label in ["Hold 4229", "Call first"] { tab.click(label) }
     :pay_anyway => for label in ["Hold 4229", "Pay anyway", "Pay in full"] { tab.click(label) }
     :statements => tab.type("Statement calls", "Ben")
+    :accept_prices => {
+      tab.click(role(:tab, "Suppliers"))
+      for label in ["Accept prices from Dunmore Chemical", "Accept and pay"] { tab.click(label) }
+    }
     :assign => {
       tab.press_in("Move Tacoma", "space")
       tab.press("left")

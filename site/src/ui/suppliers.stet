@@ -1,10 +1,13 @@
-// A table of what's on hold with each supplier, by how overdue it is.
+// A table of what's on hold with each supplier, by how overdue it is, with a button to accept
+// their prices.
 import fields
 import extra/data_table { Row, TableRow, column }
+import widgets/dialog
 import ../office/backlog
+import ../office/prices
 import ../world/cast { Supplier }
 import ./session
-import ./words { dollars }
+import ./words { dollars, exact_dollars }
 
 data Account {
   supplier: Text,
@@ -25,6 +28,7 @@ pub view SupplierTable() {
     column("up_to_20", "11–20 days"),
     column("over_20", "Over 20 days"),
     column("late_fees", "Late fees"),
+    data_table.actions_column("Prices", width: 140),
   ]
   live accounts = Supplier.all.map(supplier => account_of(supplier))
   live totals = Row { id: "Total", label: "Total", record: account_of(none) }
@@ -43,7 +47,8 @@ pub view SupplierTable() {
   </data_table.Table>
   <p class="legend">
     "The sums billed on hold, without copies, by working days past the due day. "
-    "The late fees are this quarter's, on settled invoices too."
+    "The late fees are this quarter's, on settled invoices too. "
+    "“Accept prices” pays the holds that would clear but for a price up to 2.0% above the order's."
   </p>
 }
 
@@ -54,7 +59,52 @@ view Cell(account: Account, field: Text) {
     "up_to_20" => "{dollars(account.up_to_20)}"
     "over_20" => "{dollars(account.over_20)}"
     "late_fees" => "{dollars(account.late_fees)}"
+    "actions" => if Supplier.all.first_where(it => it.label == account.supplier) is some(supplier) {
+      <AcceptPrices supplier={supplier}/>
+    }
     else => "{account.supplier}"
+  }
+}
+
+view AcceptPrices(supplier: Supplier) {
+  live is_offered = not session.is_over and prices.can_accept(session.office, supplier)
+
+  // A button that's disabled drops the focus, but one that's replaced hands it to what's round it.
+  <div tabindex="-1">
+    <button
+      key={@is_offered}
+      class="small"
+      aria-label="Accept prices from {supplier.label}"
+      disabled={not @is_offered}
+      on.click={ask_to_accept(supplier)}
+    >
+      "Accept prices"
+    </button>
+  </div>
+}
+
+action ask_to_accept(supplier: Supplier) {
+  skip if running
+
+  asked_about = copy session.office
+  sums = prices.preview(asked_about, supplier)
+  detail = "This settles {sums.count.with_noun("invoice", "invoices")} for the "
+    + "{exact_dollars(sums.billed)} billed, of which {exact_dollars(sums.overpriced)} is above "
+    + "order prices. It earns {exact_dollars(sums.discounts)} of discounts, and any late fees are added."
+  session.set_asking(true)
+  is_sure = await dialog.confirm(
+    "Accept {supplier.label}'s prices?",
+    detail: detail,
+    accept: "Accept and pay",
+  )
+  session.set_asking(false)
+  if not is_sure { return }
+
+  // If another tab has moved the quarter on, her yes was to figures that no longer hold.
+  if session.office == asked_about {
+    session.decide(:accept_prices(supplier))
+  } else {
+    session.say_overtaken()
   }
 }
 

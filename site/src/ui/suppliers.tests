@@ -4,9 +4,10 @@ import ./reading { figures, number_in, open_quarter }
 
 with test_tabs
 
+// The last cell of each, which has the button, is left out.
 fn rows(tab: BrowserTab) -> List<List<Text>> {
   cells = tab.texts(css("tbody tr > *"))
-  List.filled_by(cells.size / 6, at => cells[at * 6..at * 6 + 6].map(cell => cell))
+  List.filled_by(cells.size / 7, at => cells[at * 7..at * 7 + 6].map(cell => cell))
 }
 
 fn open_suppliers(today: QuarterDay) -> BrowserTab {
@@ -19,7 +20,7 @@ test "each supplier has a row, and the totals stay last when they're sorted" {
   totals: List<Text> = ["Total", "$508,542", "$52,318", "$54,288", "$3,433", "$1,535"]
   tab = open_suppliers(30)
   expect tab.texts(css("thead th"))
-    == ["Supplier", "Not overdue", "1–10 days", "11–20 days", "Over 20 days", "Late fees"]
+    == ["Supplier", "Not overdue", "1–10 days", "11–20 days", "Over 20 days", "Late fees", "Prices"]
   expect rows(tab).map(row => row[0])
     == Supplier.all.map(supplier => Text(supplier.label)) + ["Total"]
   expect rows(tab)[1] == ["Brightline Electric", "$77,885", "$11,180", "$25,233", "$3,433", "$680"]

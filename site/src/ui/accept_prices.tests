@@ -1,0 +1,152 @@
+// The "Accept prices" button, its question, and what the page shows afterward.
+import json
+import test_tabs { BrowserTab, css, open_tab, role, wait }
+import ../office/diary { Diary, Note, QuarterDay }
+import ../world/cast { Supplier }
+import ./reading { figures, find_row, find_settled, open_quarter }
+
+with test_tabs
+
+const apr_12 = 30
+const yes = "Accept and pay"
+const date = css(".today strong")
+
+fn button(supplier: Supplier) -> Text { "Accept prices from {supplier.label}" }
+
+fn open_suppliers(today: QuarterDay) -> BrowserTab {
+  tab = open_quarter(Diary { today })
+  tab.click(role(:tab, "Suppliers"))
+  tab
+}
+
+fn question(tab: BrowserTab) -> List<Text> { tab.texts(css("dialog h2, dialog p")) }
+
+fn offered(tab: BrowserTab) -> List<Supplier> {
+  tab.click(role(:tab, "Suppliers"))
+  Supplier.all.filter(supplier => tab.is_enabled(button(supplier)))
+}
+
+fn saved_notes(tab: BrowserTab) -> List<Note> {
+  json.decode<Diary>(tab.stored(:local, "quarter") else "").notes
+}
+
+test "each supplier has a button, and the totals have none" {
+  tab = open_suppliers(apr_12)
+  expect tab.texts(css("tbody button")) == List.filled(6, Text("Accept prices"))
+  expect tab.count(css(".totals button")) == 0
+  expect tab.is_disabled(button(:alder)) and tab.is_enabled(button(:dunmore))
+}
+
+test "the question gives the supplier and the sums, and a no changes nothing" {
+  tab = open_suppliers(apr_12)
+  before = tab.texts(css("main"))
+  tab.click(button(:dunmore))
+  expect question(tab) == [
+    "Accept Dunmore Chemical's prices?",
+    "This settles 7 invoices for the $33,872.34 billed, of which $252.54 is above order prices. "
+      + "It earns $59.89 of discounts, and any late fees are added.",
+  ]
+
+  expect saved_notes(tab).is_empty()
+  if each(true, false) { tab.click("Cancel") } else { tab.press("escape") }
+  expect tab.texts(css("main")) == before and saved_notes(tab).is_empty()
+}
+
+test "a yes pays those invoices, and a reload shows the same" {
+  set_time_limit(120s)
+  tab = open_suppliers(apr_12)
+  before = figures(tab)
+  expect (before[0], before[3], before[4]) == (103, 183, 1535)
+  expect tab.is_visible("25 invoices are overdue")
+  for label in [button(:dunmore), yes] { tab.click(label) }
+  if each(false, true) { tab.reload() }
+
+  expect figures(tab) == [96, before[1], before[2], 436, 1535]
+  expect tab.is_visible("22 invoices are overdue") and not offered(tab).has(:dunmore)
+  expect tab.texts(css(".reading strong")) == ["0.3%", "0.0%", "50%"]
+  expect saved_notes(tab) == [Note { day: apr_12, decision: :accept_prices(:dunmore) }]
+
+  tab.click(role(:tab, "Settled"))
+  tab.type(css("input[type=search]"), "Price accepted")
+  wait(1s)
+  expect tab.texts(css("tbody .link"))
+    == [4259, 4264, 4453, 4550, 4573, 4596, 4689].map(number => "INV-{number}")
+  expect find_row(tab, "Need a call", 4265)[3] == "Billed twice"
+}
+
+test "an accepted invoice's row and sheet have its outcome, discount and late fees" {
+  tab = open_suppliers(apr_12)
+  for label in [button(:dunmore), yes] { tab.click(label) }
+  (number, paid, told) = each(
+    (4550, "$5,838", "$5,837.76 was paid on Apr 12, when you accepted the supplier's prices."),
+    (4689, "$5,930", "It was settled for $5,989.92, less the $59.89 discount that was earned."),
+    (4259, "$4,413", "It was settled for $4,347.84, plus $65.19 in late fees."),
+  )
+
+  cells = find_settled(tab, number)
+  expect cells[2..4] == ["Price accepted", "Apr 12"] and cells[5] == paid
+  tab.click(css("tbody .link"))
+  expect tab.texts(css(".verdict strong")) == ["Price accepted"]
+  expect tab.texts(css(".verdict p")).has(told)
+  expect tab.texts(css(".trail li")).has("Apr 12 INV-{number} price accepted")
+}
+
+test "the question and the buttons go by the tolerances in force" {
+  tab = open_suppliers(apr_12)
+  tab.click(button(:eastgate))
+  expect question(tab)[1].starts_with("This settles 1 invoice for the ")
+  tab.click("Cancel")
+
+  tab.type("Units with no receipt", "20")
+  for label in ["Apply", button(:dunmore)] { tab.click(label) }
+  expect question(tab)[1].starts_with("This settles 8 invoices for the $39,087.54 billed")
+}
+
+test "with 2.0% on price, there's nothing to accept" {
+  tab = open_suppliers(apr_12)
+  tab.type("Price above the order", "20")
+  tab.click("Apply")
+  expect offered(tab).is_empty()
+}
+
+test "the clock waits for her answer, and then goes on" {
+  tab = open_suppliers(apr_12)
+  for label in ["Run", button(:dunmore)] { tab.click(label) }
+  wait(1m)
+  expect tab.texts(date) == ["Mon, Apr 12"]
+  tab.click(each(yes, "Cancel"))
+  wait(2s)
+  expect tab.texts(date) == ["Tue, Apr 13"]
+}
+
+test "a yes pays nothing if another tab changed the quarter while the question was up" {
+  set_time_limit(120s)
+  tab = open_suppliers(apr_12)
+  other = open_tab("/")
+  tab.click(button(:dunmore))
+  if each(true, false) {
+    other.click("Next day")
+  } else {
+    other.type("Units with no receipt", "20")
+    other.click("Apply")
+  }
+
+  (shown, notes) = (figures(other), saved_notes(other))
+  tab.click(yes)
+  expect figures(tab) == shown and saved_notes(tab) == notes
+  expect tab.has_text(css("body"), "Another tab had changed the quarter, so nothing was done.")
+}
+
+test "the quarter costs less for it, and no price can be accepted once it's over" {
+  set_time_limit(120s)
+  note = `{"day": 30, "decision": {"accept_prices": "dunmore"}}`
+  tab = open_quarter(json.decode<Diary>(`{"seed": 2, "today": 64, "notes": [` + note + "]}"))
+  expect not offered(tab).is_empty()
+  tab.click("Next day")
+  expect tab.texts(css(".result h2, .result p")) == [
+    "The quarter cost $20,800",
+    "$890 less than if you'd changed nothing. You leave 229 invoices on hold, 94 of them overdue.",
+  ]
+
+  expect offered(tab).is_empty()
+}
