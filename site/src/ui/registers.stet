@@ -133,7 +133,12 @@ view SettledTable() {
     on.query: @query = value,
   )
 
-  <DataTable table={@table} label="Settled invoices" empty="Nothing has been settled this quarter.">
+  <DataTable
+    table={@table}
+    class="settled"
+    label="Settled invoices"
+    empty="Nothing has been settled this quarter."
+  >
     view cell(row, field) {
       match field {
         "invoice" => <InvoiceLink place={Place { order: row.order, entry: row.entry }}/>

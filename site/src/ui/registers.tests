@@ -2,7 +2,8 @@ import json
 import test_tabs { BrowserTab, css, open_tab, role }
 import ../office/diary { Diary, Note }
 import ../office/holds
-import ./reading { figures, find_settled, numbers }
+import ../world/cast { Supplier }
+import ./reading { figures, find_settled, numbers, open_quarter }
 
 with test_tabs
 
@@ -106,4 +107,30 @@ test "a likely hold is marked if its paper is expected after its discount's last
     expected_on = hold.forecast?.expected_on else panic("no day is expected")
     expect marks[at] == (1 <= hold.offer.last_day < expected_on)
   }
+}
+
+test "all ten of Settled's columns fit a 1,000 px window, however it's sorted" {
+  set_time_limit(120s)
+
+  // "Price accepted" is the longest outcome, and a scroll bar may take 17 px of the window.
+  accepted = Supplier.all.map(supplier => Note { day: 50, decision: :accept_prices(supplier) })
+  (notes, width) = each((List<Note>(), 1000), (accepted, 983))
+  tab = open_quarter(Diary { today: 50, notes })
+  tab.resize(width, 800)
+  tab.click(role(:tab, "Settled"))
+  headings = tab.texts(css("thead th"))
+  expect headings.size == 10 and fits_sideways(tab)
+  for heading in headings {
+    for _ in 0..2 {
+      tab.click(css("thead button", text: heading))
+      expect fits_sideways(tab)
+    }
+  }
+}
+
+fn fits_sideways(tab: BrowserTab) -> Bool {
+  (frame, last) = (tab.bounding_box(css(".settled")), tab.bounding_box(css("thead th:last-child")))
+  last.x + last.width <= frame.x + frame.width
+    and not tab.overflows_horizontally(css(".settled"))
+    and not tab.overflows_horizontally(css("html"))
 }
