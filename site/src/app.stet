@@ -31,6 +31,14 @@ claim before Quarter.decide(_, decision) {
     or Quarter.new returned _
 }
 
+// Prices are accepted only from the supplier, and on the books, that a question's sums were for.
+claim before Quarter.decide(lived, decision) {
+  if decision is :accept_prices(supplier) {
+    Quarter.new returned _
+      or any prices.preview(shown, named) returned _ { shown == lived.office and named == supplier }
+  }
+}
+
 claim never uses Quarter.decide except [session.decide, Diary.replay]
 
 // It takes a clerk's call or her decision to settle a hold that doesn't match. It takes her

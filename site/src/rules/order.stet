@@ -280,6 +280,11 @@ pub fn Order.accept_prices(edit self, in_force: Tolerances, day: Day) {
   claim every at in 0..@entries.size { has_had_its_turn(old self, @entries, at, widened) }
   claim if (old self).is_checked(in_force) { @is_checked(in_force) }
 
+  // The harm: it pays nothing that would have stayed on hold at any price.
+  claim every at, was in old @entries {
+    @entries[at] == was or (old self).should_clear(was.invoice, widened)
+  }
+
   @settle_matches(in_force.accepting_prices(), :price_accepted(in_force), day)
 }
 
@@ -306,6 +311,11 @@ fn Order.settle_matches(edit self, limits: Tolerances, authority: Authority, day
   for at in 0..@entries.size {
     invariant only_settled(old @entries, @entries, authority, day)
     invariant @entries[at..] == (old @entries)[at..]
+    invariant every item in 0..@lines.size { @unpaid(item) <= (old self).unpaid(item) }
+    invariant every done, was in old @entries {
+      @entries[done] == was or (old self).should_clear(was.invoice, limits)
+    }
+
     invariant every done in 0..at { has_had_its_turn(old self, @entries, done, limits) }
     invariant every done in 0..at {
       is_copy(@entries, done)
