@@ -71,3 +71,59 @@ the tests on them. README.md now says where those proofs stop.
 - Every statement call goes to Alder Packaging.
 - "Try it again" erases the quarter without asking.
 - "Next day" sets both tolerances to 5.0%.
+
+## 2027-01-09, second review, at 185bc15
+
+Two small bugs, both in one tab. I found no wrong payment, lost save or crash. The program hasn't
+changed since the review above, so its two bugs are still open.
+
+**What I tried.** The released site in Chromium, where the first review didn't look: touch at phone
+size; all five tables from 320 to 1,200 px; searching, filtering, sorting and paging, also as the rows
+change; moving sites by keyboard and by touch; Escape, tooltips and the focus while the clock runs; and
+storage that's blocked, or full and then freed. I played 27 whole quarters through the page with random
+decisions and seeds, up to the largest. In each, the marks added up to the counts, the tolerance preview's
+count was what Apply cleared, the weeks added up to the costs but for rounding, and a reload showed the
+same. Over 30 unchanged quarters, holds that were "Likely to clear alone" were given 85% on average, and
+85% of those papers were on their way. I didn't check again what README.md calls proved.
+
+### Bugs, worst first
+
+All use seed 2, with no earlier changes.
+
+**1. On a touch screen, scrolling past the patience slider changes it, and saves the change.**
+
+- *Input.* On Apr 12, in a 390 px window with Chromium's touch emulation, scroll the page by a swipe
+  straight up that starts on the patience slider, near its right end. I had no real phone to try.
+- *Right answer.* The page scrolls, and the patience stays at 50%. She made no decision, and README.md
+  says that a control makes one "only when you use it".
+- *What it did.* The page scrolled, and a patience of 95% was saved, with no message, as the slider left
+  the screen. "Likely to clear alone" went from 31 to 0, and "Need a call" from 103 to 134. Left so, the
+  quarter costs $21,956 in place of $21,690. Swipes that started elsewhere on it saved 10% and 70%.
+
+**2. "What it has cost" says that nothing has changed, after a decision that has cost money.**
+
+- *Input.* On Apr 12, open INV-4265, which is a copy, and pay it anyway.
+- *Right answer.* "$3,957 more than if you'd changed nothing", or words which say that the comparison is
+  last night's. README.md says that your costs are compared with those of the unchanged quarter.
+- *What it did.* Overpayments went from $183 to $4,141, and the same page still said "The same as if
+  you'd changed nothing." It does so after a reload too, as I saw with the ticket's case 1, where
+  Overpayments is $436. It's put right once the day has ended.
+
+### Gaps that could hurt, for the owner to decide
+
+README.md names the first, so it may be as you want it.
+
+- **A short invoice can be paid in full, and an honest one held in its place.** INV-4289 bills for two
+  units more than came, and is "Matched" on Mar 5 with the next delivery's. INV-4290 bills for just what
+  came, and ends the quarter on hold as "Short delivery", with $44 of discount missed and $197 of fees.
+  Of the quarter's 89 "Short delivery" holds, 24 are honest like that. All 89 "Need a call", though 19
+  clear with no call.
+- **The clock runs on behind the tolerance preview, and behind "Go back to week 1?".** It waits for a
+  sheet and for "Accept prices". With 5.0% on price drafted on Apr 12, the sum above order prices went
+  from $1,321 to $1,700 in under five seconds, so Apply may pay more than she read. Ten seconds at the
+  question, and then Cancel, took Apr 12 to Apr 21, and missed discounts from $2,056 to $4,267.
+- **Two more tables don't fit a 1,000 px window.** The ticket asked only for Settled, which does. On
+  Apr 12, "Likely to clear alone" is 120 px too wide, which hides "Last day", and "Week by week" is 17 px
+  too wide. At 820 px, all five scroll sideways.
+- **Paying an invoice that was opened by its mark loses the keyboard's place.** Click INV-4579's mark on
+  Apr 12, pay it anyway and close the sheet, and the next Tab goes to "Run". From a table, it's kept.
