@@ -57,6 +57,9 @@ claim before session.start_over(_) {
   }
 }
 
+// Every question is put by the one function that makes the clock wait.
+claim never uses dialog.confirm except [session.ask]
+
 view Page() {
   <Masthead/>
   <main>

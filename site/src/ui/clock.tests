@@ -1,7 +1,8 @@
 // No day passes while she's reading, answering a question or weighing a change.
-import test_tabs { BrowserTab, css, wait }
+import test_tabs { BrowserTab, css, open_tab, role, wait }
 import ../office/diary { Diary }
 import ./reading { figures, numbers, open_quarter }
+import ./session { Pace }
 
 with test_tabs
 
@@ -48,4 +49,55 @@ test "the clock waits at the question of starting over, and goes on after a no" 
   tab.click("Cancel")
   wait(2s)
   expect date(tab) == "Tue, Apr 13"
+}
+
+// Each thing that she stops to think about.
+type Thought =
+  | sheet_by_mark
+  | sheet_by_number
+  | pay_anyway
+  | accept_prices
+  | same_invoices
+  | new_invoices
+  | price_draft
+  | units_draft
+
+fn begin(tab: BrowserTab, thought: Thought) {
+  match thought {
+    :sheet_by_mark => tab.click("Hold 4229")
+    :sheet_by_number => tab.click("INV-4167")
+    :pay_anyway => for label in ["Hold 4229", "Pay anyway"] { tab.click(label) }
+    :accept_prices => {
+      tab.click(role(:tab, "Suppliers"))
+      tab.click("Accept prices from Dunmore Chemical")
+    }
+    :same_invoices => for label in ["Start over", "With the same invoices"] { tab.click(label) }
+    :new_invoices => for label in ["Start over", "With new invoices"] { tab.click(label) }
+    :price_draft => tab.type(price, "20")
+    :units_draft => tab.press_in("Units with no receipt", "right")
+  }
+}
+
+fn leave(tab: BrowserTab) {
+  if tab.is_visible("Discard") { tab.click("Discard") }
+  for _ in 0..tab.count(css("dialog")) { tab.press("escape") }
+}
+
+test "whatever she stops to think about, nothing changes behind it" {
+  set_time_limit(120s)
+  thought = each(Thought.all)
+  pace = each(Pace.slow, Pace.fast)
+  tab = open_tab("/")
+  tab.type("Speed", pace.label)
+  tab.click("Run")
+  begin(tab, thought)
+  shown = tab.screen()
+  wait(10s)
+  expect tab.screen() == shown
+
+  // A draft pauses the clock, but a sheet or a question only makes it wait.
+  leave(tab)
+  wait(pace.day_length + 100ms)
+  expect date(tab)
+    == if thought is :price_draft | :units_draft { "Mon, Mar 1" } else { "Tue, Mar 2" }
 }

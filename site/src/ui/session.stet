@@ -1,5 +1,6 @@
 // The quarter that the page shows, its clock, and its copy in the browser's storage.
 import storage
+import widgets/dialog
 import widgets/toasts
 import ../rules/ledger { Place }
 import ../office/diary { Diary, Note }
@@ -21,7 +22,7 @@ pub var pace = Pace.normal
 // The invoice that's being read. The clock waits meanwhile.
 pub var opened: Place? = none
 
-// She's being asked whether to accept a supplier's prices. The clock waits for that too.
+// She's being asked a question. The clock waits for that too.
 var is_asking = false
 
 // What's saved couldn't be read, and she has done nothing yet in the quarter that stands in for it.
@@ -52,7 +53,13 @@ pub fn open_invoice(place: Place) { @opened = place }
 
 pub fn close_invoice() { @opened = none }
 
-pub fn set_asking(is_asking: Bool) { @is_asking = is_asking }
+// Returns true if she says yes.
+pub fn ask(question: Str, detail: Str, accept: Str, is_destructive: Bool = false) -> Bool {
+  @is_asking = true
+  is_sure = await dialog.confirm(question, detail: detail, accept: accept, is_destructive: is_destructive)
+  @is_asking = false
+  is_sure
+}
 
 pub fn advance(days: Int) {
   for _ in 0..days { @current.finish_day() }

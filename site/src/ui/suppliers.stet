@@ -2,7 +2,6 @@
 // their prices.
 import fields
 import extra/data_table { Row, TableRow, column }
-import widgets/dialog
 import ../office/backlog
 import ../office/prices
 import ../world/cast { Supplier }
@@ -91,14 +90,7 @@ action ask_to_accept(supplier: Supplier) {
   detail = "This settles {sums.count.with_noun("invoice", "invoices")} for the "
     + "{exact_dollars(sums.billed)} billed, of which {exact_dollars(sums.overpriced)} is above "
     + "order prices. It earns {exact_dollars(sums.discounts)} of discounts, and any late fees are added."
-  session.set_asking(true)
-  is_sure = await dialog.confirm(
-    "Accept {supplier.label}'s prices?",
-    detail: detail,
-    accept: "Accept and pay",
-  )
-  session.set_asking(false)
-  if not is_sure { return }
+  if not await session.ask("Accept {supplier.label}'s prices?", detail, "Accept and pay") { return }
 
   // If another tab has moved the quarter on, her yes was to figures that no longer hold.
   if session.office == asked_about {
