@@ -1,6 +1,5 @@
 // The title, the date, and the buttons that move time on.
 import icons { Icon }
-import widgets/dialog
 import widgets/menus
 import ../world/calendar
 import ./session { Pace }
@@ -78,12 +77,7 @@ pub action ask_to_start_over(with_new_mail: Bool) {
   skip if running
 
   detail = "Your decisions and results so far will be lost."
-  if await dialog.confirm(
-    "Go back to week 1?",
-    detail: detail,
-    accept: "Go back",
-    is_destructive: true,
-  ) {
+  if await session.ask("Go back to week 1?", detail, "Go back", is_destructive: true) {
     session.start_over(with_new_mail)
   }
 }

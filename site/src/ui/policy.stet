@@ -24,6 +24,7 @@ pub view Policy() {
 }
 
 // The sliders hold a draft, or dragging one too far for a moment would pay invoices for good.
+// Moving one pauses the clock, so that the preview stays true while she reads it.
 view ToleranceForm(in_force: Tolerances) {
   var draft = in_force
 
@@ -69,6 +70,7 @@ view Slider(label: Str, edit share: Permille) {
       max={widest_tolerance}
       disabled={session.is_over}
       value={edit @share}
+      on.input={session.pause()}
     />
   </label>
 }

@@ -47,6 +47,8 @@ task keep_time {
 
 pub fn toggle_running() { @is_running = not @is_running and not @is_over }
 
+pub fn pause() { @is_running = false }
+
 pub fn set_pace(chosen: Pace) { @pace = chosen }
 
 pub fn open_invoice(place: Place) { @opened = place }
