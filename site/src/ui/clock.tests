@@ -1,7 +1,7 @@
 // No day passes while she's reading, answering a question or weighing a change.
 import test_tabs { BrowserTab, css, open_tab, role, wait }
 import ../office/diary { Diary }
-import ./reading { figures, numbers, open_quarter }
+import ./reading { figures, numbers, open_hold, open_quarter }
 import ./session { Pace }
 
 with test_tabs
@@ -49,6 +49,36 @@ test "the clock waits at the question of starting over, and goes on after a no" 
   tab.click("Cancel")
   wait(2s)
   expect date(tab) == "Tue, Apr 13"
+}
+
+// Runs the clock in one tab from Apr 9, and returns that tab and a second one on Apr 12.
+fn run_in_another_tab(is_hidden: Bool) -> (BrowserTab, BrowserTab) {
+  running = open_quarter(Diary { today: apr_12 - 1 })
+  running.click("Run")
+  tab = open_tab("/")
+  if is_hidden { running.hide() }
+  wait(1.6s)
+  (running, tab)
+}
+
+test "a question stops another tab's clock, so her yes pays what it said" {
+  set_time_limit(120s)
+  (running, tab) = run_in_another_tab(each(true, false))
+  begin(tab, :accept_prices)
+  wait(10s)
+  running.show()
+  expect date(tab) == "Mon, Apr 12" and date(running) == "Mon, Apr 12"
+  expect tab.has_text(css("dialog"), "This settles 7 invoices")
+  tab.click("Accept and pay")
+  expect figures(tab)[0] == 103 - 7 and figures(tab)[3] == 436
+}
+
+test "a sheet stops another tab's clock, and so stays open" {
+  set_time_limit(120s)
+  (_, tab) = run_in_another_tab(each(true, false))
+  open_hold(tab, 4579)
+  wait(10s)
+  expect date(tab) == "Mon, Apr 12" and tab.has_text(css("dialog h2"), "INV-4579")
 }
 
 // Each thing that she stops to think about.
