@@ -131,3 +131,40 @@ test "whatever she stops to think about, nothing changes behind it" {
   expect date(tab)
     == if thought is :price_draft | :units_draft { "Mon, Mar 1" } else { "Tue, Mar 2" }
 }
+
+// The other tab's clock is running, or will be once she closes what it's waiting for.
+type OtherTab = in_view | hidden | waiting
+
+test "whatever she stops to think about, no other tab's clock changes it" {
+  set_time_limit(180s)
+  thought = each(Thought.all)
+  state = each(OtherTab.all)
+  (other, tab) = (open_tab("/"), open_tab("/"))
+  other.click("Run")
+  if state == :hidden { other.hide() }
+  if state == :waiting { begin(other, :same_invoices) }
+  begin(tab, thought)
+  if state == :waiting { leave(other) }
+  shown = tab.screen()
+  wait(10s)
+  expect tab.screen() == shown
+
+  // It stays stopped until she runs it.
+  leave(tab)
+  other.show()
+  wait(10s)
+  expect date(other) == "Mon, Mar 1"
+  other.click("Run")
+  wait(2s)
+  expect date(tab) == "Tue, Mar 2"
+}
+
+test "another tab's clock is stopped each time, and not only when she begins" {
+  (other, tab) = (open_tab("/"), open_tab("/"))
+  is_draft = each(true, false)
+  begin(tab, if is_draft { :price_draft } else { :sheet_by_mark })
+  other.click("Run")
+  if is_draft { tab.type(price, "30") } else { tab.click("Pay anyway") }
+  wait(10s)
+  expect date(tab) == "Mon, Mar 1" and other.is_visible("Run")
+}
