@@ -168,3 +168,39 @@ test "another tab's clock is stopped each time, and not only when she begins" {
   wait(10s)
   expect date(tab) == "Mon, Mar 1" and other.is_visible("Run")
 }
+
+test "a tab that was frozen when it was told to stop lets no day pass" {
+  tab = open_tab("/")
+  tab.click("Run")
+  tab.store(:local, "last_stop", `"a"`, is_heard: false)
+  wait(10s)
+  expect date(tab) == "Mon, Mar 1" and tab.is_visible("Run")
+}
+
+test "a stop that was missed before she pressed Run doesn't stop the clock" {
+  tab = open_tab("/")
+  tab.store(:local, "last_stop", `"a"`, is_heard: false)
+  tab.click("Run")
+  wait(2s)
+  expect date(tab) == "Tue, Mar 2"
+}
+
+test "stopping one tab's clock leaves its sheet open, and saves no quarter" {
+  (other, tab) = (open_tab("/"), open_tab("/"))
+  begin(other, :pay_anyway)
+  begin(tab, :sheet_by_number)
+  expect tab.stored(:local, "quarter") is none
+  other.click("Pay in full")
+  expect other.texts(css(".verdict strong")) == ["Paid anyway"]
+}
+
+test "her own clock waits and goes on when the browser can't save" {
+  tab = open_tab("/")
+  tab.set_storage_full(true)
+  tab.click("Run")
+  begin(tab, :pay_anyway)
+  wait(10s)
+  leave(tab)
+  wait(2s)
+  expect date(tab) == "Tue, Mar 2"
+}

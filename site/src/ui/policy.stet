@@ -70,7 +70,7 @@ view Slider(label: Str, edit share: Permille) {
       max={widest_tolerance}
       disabled={session.is_over}
       value={edit @share}
-      on.input={session.pause()}
+      on.input={session.pause_every_tab()}
     />
   </label>
 }

@@ -1,4 +1,5 @@
 // The quarter that the page shows, its clock, and its copy in the browser's storage.
+import page
 import storage
 import widgets/dialog
 import widgets/toasts
@@ -14,6 +15,11 @@ pub table Pace | label: Str | day_length: Duration {
 }
 
 live saved = storage.slot("quarter", Diary {}, on.outside_change: follow_other_tab())
+
+// A tab writes a new id here to stop the other tabs' clocks. It's apart from the save, since a
+// change to that would close their sheets.
+live last_stop =
+  storage.slot("last_stop", Text(""), shows_notice: false, on.outside_change: @is_running = false)
 
 pub var current = @saved.value.replay()
 pub var is_running = false
@@ -41,24 +47,44 @@ task keep_time {
 
   loop {
     await sleep(@pace.day_length)
+
+    // A tab that was frozen or busy may not have heard of a stop yet.
+    @last_stop.read_again()
+    if not @is_running { return }
     advance(1)
   }
 }
 
-pub fn toggle_running() { @is_running = not @is_running and not @is_over }
+pub fn toggle_running() {
+  should_run = not @is_running and not @is_over
 
-pub fn pause() { @is_running = false }
+  // A stop that this tab has missed mustn't undo a later press of Run.
+  @last_stop.read_again()
+  @is_running = should_run
+}
+
+pub fn pause_every_tab() {
+  @is_running = false
+  stop_other_clocks()
+}
+
+fn stop_other_clocks() { @last_stop.set(page.uuid()) }
 
 pub fn set_pace(chosen: Pace) { @pace = chosen }
 
-pub fn open_invoice(place: Place) { @opened = place }
+pub fn open_invoice(place: Place) {
+  @opened = place
+  stop_other_clocks()
+}
 
 pub fn close_invoice() { @opened = none }
 
 // Returns true if she says yes.
 pub fn ask(question: Str, detail: Str, accept: Str, is_destructive: Bool = false) -> Bool {
   @is_asking = true
-  is_sure = await dialog.confirm(question, detail: detail, accept: accept, is_destructive: is_destructive)
+  stop_other_clocks()
+  is_sure =
+    await dialog.confirm(question, detail: detail, accept: accept, is_destructive: is_destructive)
   @is_asking = false
   is_sure
 }
