@@ -3,7 +3,7 @@ import json
 import test_tabs { BrowserTab, css, open_tab, role, wait }
 import ../office/diary { Diary, Note, QuarterDay }
 import ../world/cast { Supplier }
-import ./reading { figures, find_row, find_settled, open_quarter }
+import ./reading { figures, find_row, find_settled, open_quarter, saved_notes }
 
 with test_tabs
 
@@ -24,10 +24,6 @@ fn question(tab: BrowserTab) -> List<Text> { tab.texts(css("dialog h2, dialog p"
 fn offered(tab: BrowserTab) -> List<Supplier> {
   tab.click(role(:tab, "Suppliers"))
   Supplier.all.filter(supplier => tab.is_enabled(button(supplier)))
-}
-
-fn saved_notes(tab: BrowserTab) -> List<Note> {
-  json.decode<Diary>(tab.stored(:local, "quarter") else "").notes
 }
 
 test "each supplier has a button, and the totals have none" {

@@ -1,7 +1,7 @@
 // Helpers that read figures back from the page.
 import json
 import test_tabs { BrowserTab, css, open_blank_tab, role, wait }
-import ../office/diary { Diary }
+import ../office/diary { Diary, Note }
 
 pub fn open_quarter(kept: Diary) -> BrowserTab { open_saved(json.encode(kept)) }
 
@@ -10,6 +10,10 @@ pub fn open_saved(text: Str) -> BrowserTab {
   tab.store(:local, "quarter", text)
   tab.visit("/")
   tab
+}
+
+pub fn saved_notes(tab: BrowserTab) -> List<Note> {
+  json.decode<Diary>(tab.stored(:local, "quarter") else "").notes
 }
 
 pub fn number_in(text: Str) -> Int {

@@ -1,0 +1,67 @@
+// On a touch screen, scrolling never makes a decision.
+import json
+import test_tabs { BrowserTab, css, open_blank_tab, wait }
+import ../office/diary { Diary, QuarterDay }
+import ./reading { figures, saved_notes }
+
+with test_tabs
+
+const apr_12 = 30
+const price = "Price above the order"
+const units = "Units with no receipt"
+const patience = "Call once the chance is under"
+
+fn open_phone(today: QuarterDay) -> BrowserTab {
+  tab = open_blank_tab()
+  tab.add_touch_screen()
+  tab.resize(390, 800)
+  tab.store(:local, "quarter", json.encode(Diary { today }))
+  tab.visit("/")
+  tab
+}
+
+// Puts a finger on a control, this share of the way across it, and slides it by each step in turn.
+fn slide(tab: BrowserTab, target: Str, across: F64, steps: [(F64, F64)]) {
+  box = tab.bounding_box(target)
+  var x = box.width * across, y = box.height / 2.0
+  tab.finger_down(target, x, y)
+  for (right, down) in steps {
+    x += right
+    y += down
+    tab.finger_move(target, x, y)
+  }
+}
+
+// Scrolls the page by a swipe that starts on a control.
+fn swipe(tab: BrowserTab, target: Str, across: F64, steps: [(F64, F64)]) {
+  tab.hover(target)
+  top = tab.bounding_box(target).y
+  slide(tab, target, across, steps)
+  tab.finger_up()
+  expect (tab.bounding_box(target).y - top).abs() > 50.0
+}
+
+// What each slider says, and then where each one's thumb is.
+fn settings(tab: BrowserTab) -> List<Text> {
+  tab.texts(css(".reading strong")) + [tab.value(price), tab.value(units), tab.value(patience)]
+}
+
+const opening: List<Text> = ["0.3%", "0.0%", "50%", "3", "0", "50"]
+
+test "a swipe up from a slider scrolls the page, and changes nothing" {
+  set_time_limit(120s)
+  tab = open_phone(apr_12)
+  swipe(tab, each(patience, price, units), 0.93, [(0.0, -200.0)])
+  expect settings(tab) == opening and figures(tab)[1] == 31
+  expect saved_notes(tab).is_empty() and not tab.is_visible("Apply")
+}
+
+test "dragging the patience sideways sets it, and a reload shows that" {
+  set_time_limit(120s)
+  tab = open_phone(apr_12)
+  slide(tab, patience, 0.475, [(175.0, 0.0)])
+  tab.finger_up()
+  expect settings(tab)[2] == "100%"
+  tab.reload()
+  expect settings(tab)[2] == "100%" and tab.value(patience) == "100"
+}
