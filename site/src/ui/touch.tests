@@ -65,3 +65,29 @@ test "dragging the patience sideways sets it, and a reload shows that" {
   tab.reload()
   expect settings(tab)[2] == "100%" and tab.value(patience) == "100"
 }
+
+// Ways to scroll: straight, aslant, after a wobble to the side, and curving off to the side.
+const scrolls: List<List<(F64, F64)>> = [
+  [(0.0, -200.0)],
+  [(0.0, 200.0)],
+  [(-60.0, -70.0), (-30.0, -40.0)],
+  [(10.0, 0.0), (0.0, -150.0)],
+  [(0.0, -80.0), (-150.0, -10.0)],
+]
+
+test "no swipe that scrolls changes a setting, a draft, the save or the clock, wherever it starts" {
+  set_time_limit(300s)
+  target = each(patience, price, units, "Apply", "Statement calls", "Move Tacoma", "Hold 4229")
+  tab = open_phone(0)
+  tab.type(units, "20")
+  tab.type("Speed", "Slow")
+  tab.click("Run")
+  before = (settings(tab), tab.stored(:local, "last_stop"))
+  for steps in scrolls {
+    for across in [0.3, 0.9] {
+      swipe(tab, target, across, steps)
+      expect (settings(tab), tab.stored(:local, "last_stop")) == before
+      expect saved_notes(tab).is_empty() and tab.is_visible("Pause")
+    }
+  }
+}
