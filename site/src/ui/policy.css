@@ -1,7 +1,4 @@
 form { display: flex; flex: 1; flex-direction: column; gap: 0.6rem; outline: none; }
-label { gap: 0.1rem; }
-input { width: 100%; }
-.reading, li { display: flex; justify-content: space-between; gap: 1rem; }
 
 .preview {
   display: flex;
@@ -17,5 +14,5 @@ input { width: 100%; }
 }
 .is-draft { border: 1px solid var(--primary); background: var(--muted); }
 ul { margin: 0; padding: 0; }
-li { margin: 0; }
+li { display: flex; justify-content: space-between; gap: 1rem; margin: 0; }
 .patience { padding-top: 0.8rem; border-top: 1px solid var(--border); }

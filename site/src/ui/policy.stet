@@ -3,6 +3,7 @@ import widgets/toasts
 import ../office/preview
 import ../rules/tolerances { Permille, Tolerances }
 import ./session
+import ./slider { Slider }
 import ./words { dollars, percent }
 
 const widest_tolerance = 50
@@ -40,8 +41,8 @@ view ToleranceForm(in_force: Tolerances) {
   }
 
   <form id="tolerances" tabindex="-1" on.submit={apply()}>
-    <Slider label="Price above the order" share={edit @draft.price}/>
-    <Slider label="Units with no receipt" share={edit @draft.quantity}/>
+    <Tolerance label="Price above the order" share={edit @draft.price}/>
+    <Tolerance label="Units with no receipt" share={edit @draft.quantity}/>
     <div class="preview" class.is-draft={@draft != in_force}>
       if @draft == in_force {
         <p class="muted">
@@ -59,20 +60,20 @@ view ToleranceForm(in_force: Tolerances) {
   </form>
 }
 
-view Slider(label: Str, edit share: Permille) {
-  <label>
-    <span class="reading">{label} <strong>{percent(@share)}</strong></span>
-    <input
-      type="range"
-      aria-label={label}
-      aria-valuetext={percent(@share)}
-      min="0"
-      max={widest_tolerance}
-      disabled={session.is_over}
-      value={edit @share}
-      on.input={session.pause_every_tab()}
-    />
-  </label>
+view Tolerance(label: Str, edit share: Permille) {
+  fn move(to: Permille) {
+    @share = to
+    session.pause_every_tab()
+  }
+
+  <Slider
+    label={label}
+    reading={percent(@share)}
+    setting={@share}
+    min="0"
+    max={widest_tolerance}
+    on.move={move(value)}
+  />
 }
 
 view Preview(limits: Tolerances) {
@@ -96,17 +97,13 @@ view Patience() {
     <h2>"Patience"</h2>
     <p>"Clerks leave a hold alone while its receipt or order is likely to come unprompted."</p>
   </hgroup>
-  <label>
-    <span class="reading">"Call once the chance is under" <strong>"{@threshold}%"</strong></span>
-    <input
-      type="range"
-      aria-label="Call once the chance is under"
-      min="5"
-      max="100"
-      step="5"
-      disabled={session.is_over}
-      value={@threshold}
-      on.input={session.decide(:call_below(value))}
-    />
-  </label>
+  <Slider
+    label="Call once the chance is under"
+    reading="{@threshold}%"
+    setting={@threshold}
+    min="5"
+    max="100"
+    step="5"
+    on.move={session.decide(:call_below(value))}
+  />
 }

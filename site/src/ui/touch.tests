@@ -32,13 +32,15 @@ fn slide(tab: BrowserTab, target: Str, across: F64, steps: [(F64, F64)]) {
   }
 }
 
-// Scrolls the page by a swipe that starts on a control.
+// Scrolls the page by a swipe that starts on a control, once the wheel has brought that to the
+// middle.
 fn swipe(tab: BrowserTab, target: Str, across: F64, steps: [(F64, F64)]) {
   tab.hover(target)
-  top = tab.bounding_box(target).y
+  tab.scroll_by(target, 0.0, tab.bounding_box(target).y - 400.0)
+  top = tab.bounding_box(css("main")).y
   slide(tab, target, across, steps)
   tab.finger_up()
-  expect (tab.bounding_box(target).y - top).abs() > 50.0
+  expect (tab.bounding_box(css("main")).y - top).abs() > 50.0
 }
 
 // What each slider says, and then where each one's thumb is.
@@ -77,7 +79,15 @@ const scrolls: List<List<(F64, F64)>> = [
 
 test "no swipe that scrolls changes a setting, a draft, the save or the clock, wherever it starts" {
   set_time_limit(300s)
-  target = each(patience, price, units, "Apply", "Statement calls", "Move Tacoma", "Hold 4229")
+  target = each(
+    patience,
+    price,
+    units,
+    "Apply",
+    "Statement calls",
+    css(".name", text: "Tacoma"),
+    "Hold 4229",
+  )
   tab = open_phone(0)
   tab.type(units, "20")
   tab.type("Speed", "Slow")
@@ -85,9 +95,59 @@ test "no swipe that scrolls changes a setting, a draft, the save or the clock, w
   before = (settings(tab), tab.stored(:local, "last_stop"))
   for steps in scrolls {
     for across in [0.3, 0.9] {
-      swipe(tab, target, across, steps)
+      // A swipe from the left is mirrored, to keep it on the screen.
+      box = tab.bounding_box(target)
+      mirror = if box.x + box.width * across < 195.0 { -1.0 } else { 1.0 }
+      swipe(tab, target, across, steps.map(((right, down)) => (right * mirror, down)))
       expect (settings(tab), tab.stored(:local, "last_stop")) == before
       expect saved_notes(tab).is_empty() and tab.is_visible("Pause")
     }
   }
+}
+
+type Use = tap | drag | mouse | keys
+
+test "after a swipe, each slider is still set by a tap, a drag, the mouse and the keys" {
+  set_time_limit(180s)
+  (at, slider, top) = each((0, price, "5.0%"), (1, units, "5.0%"), (2, patience, "100%"))
+  tab = open_phone(0)
+  tab.click("Run")
+  swipe(tab, slider, 0.7, [(0.0, -100.0)])
+  match each(Use.all) {
+    :tap => {
+      slide(tab, slider, 0.99, [])
+      tab.finger_up()
+    }
+    :drag => {
+      slide(tab, slider, 0.6, [(150.0, 10.0)])
+      tab.finger_up()
+    }
+    :mouse => {
+      tab.point_at(slider, tab.bounding_box(slider).width - 3.0, 8.0)
+      tab.pointer_down()
+      tab.pointer_up()
+    }
+    :keys => tab.press_in(slider, "end")
+  }
+
+  expect settings(tab)[at] == top and settings(tab)[at + 3] == tab.attribute(slider, "max")
+  expect tab.is_visible(if slider == patience { "Pause" } else { "Run" })
+}
+
+test "the clock pauses and the preview follows while a finger is still dragging a tolerance" {
+  set_time_limit(120s)
+  tab = open_phone(apr_12)
+  tab.click("Run")
+  slide(tab, price, 0.08, [(310.0, 0.0)])
+  wait(10s)
+  expect tab.texts(css(".today strong, .preview strong"))
+    == ["Mon, Apr 12", "Would clear 28 holds now"]
+}
+
+test "a touch that's interrupted leaves the slider as it was" {
+  set_time_limit(120s)
+  tab = open_phone(0)
+  slide(tab, patience, 0.9, [])
+  tab.cancel_touch()
+  expect settings(tab) == opening and saved_notes(tab).is_empty()
 }
