@@ -1,8 +1,9 @@
-import test_tabs { css, open_tab }
+import test_tabs { BrowserTab, css, open_tab }
 import ../office/diary { Diary, Note }
 import ../office/office { Office }
 import ../rules/tolerances { Tolerances }
-import ./reading { figures, numbers }
+import ./reading { figures, numbers, open_hold, open_quarter }
+import ./session { take_step }
 
 // The quarter's missed discounts, worked out from the papers and not by costs.stet.
 fn audit_missed(closed: Office) -> Int {
@@ -90,4 +91,52 @@ test "the figures and the chart agree with an audit of the whole quarter" with t
     expect cents <= top
     expect (tab.attribute(css(shape), "points") else "").contains(" 260,{170 - cents * 170 / top}")
   }
+}
+
+const apr_12 = 30
+const price = "Price above the order"
+const the_same = "The same as if you'd changed nothing."
+
+fn sentence(tab: BrowserTab) -> Text { tab.texts(css(".comparison"))[0] }
+
+type Change = pay_a_copy | accept_prices | loosen | loosen_and_step | patience
+
+test "a decision shows in the comparison at once, and after a reload" with test_tabs {
+  set_time_limit(120s)
+  (change, expected) = each<(Change, Str)>(
+    (:pay_a_copy, "$3,957 more than if you'd changed nothing."),
+    (:accept_prices, "$253 more than if you'd changed nothing."),
+    (:loosen, "$1,321 more than if you'd changed nothing."),
+    (:loosen_and_step, "$1,576 more than if you'd changed nothing."),
+    (:patience, the_same),
+  )
+
+  tab = open_quarter(Diary { today: apr_12 })
+  match change {
+    :pay_a_copy => {
+      open_hold(tab, 4265)
+      for label in ["Pay anyway", "Pay in full", "Close"] { tab.click(label) }
+    }
+    :accept_prices => take_step(tab, :accept_prices)
+    :loosen | :loosen_and_step => {
+      tab.type(price, "50")
+      tab.click("Apply")
+      if change == :loosen_and_step { tab.click("Next day") }
+    }
+    :patience => tab.type("Call once the chance is under", "95")
+  }
+
+  expect sentence(tab) == expected
+  tab.reload()
+  expect sentence(tab) == expected
+}
+
+test "on the first morning, the comparison waits only until there's a difference" with test_tabs {
+  tab = open_tab("/")
+  expect sentence(tab) == "Run the clock to see it add up."
+  take_step(tab, :patience)
+  expect sentence(tab) == "Run the clock to see it add up."
+  tab.type(price, "50")
+  tab.click("Apply")
+  expect sentence(tab) == "$302 more than if you'd changed nothing."
 }
