@@ -1,9 +1,10 @@
+import json
 import test_tabs { BrowserTab, css, open_tab }
 import ../office/diary { Diary, Note }
 import ../office/office { Office }
 import ../rules/tolerances { Tolerances }
 import ./reading { figures, numbers, open_hold, open_quarter }
-import ./session { take_step }
+import ./session { Step, take_step }
 
 // The quarter's missed discounts, worked out from the papers and not by costs.stet.
 fn audit_missed(closed: Office) -> Int {
@@ -139,4 +140,29 @@ test "on the first morning, the comparison waits only until there's a difference
   tab.type(price, "50")
   tab.click("Apply")
   expect sentence(tab) == "$302 more than if you'd changed nothing."
+}
+
+// The unchanged quarter is played afresh here, so as not to rely on the page's own.
+fn true_comparison(kept: Diary) -> Text {
+  extra = kept.replay().costs().total() - Diary { ..kept, notes: [] }.replay().costs().total()
+  if extra > 0 {
+    return "{dollars(extra)} more than if you'd changed nothing."
+  }
+
+  if extra < 0 {
+    return "{dollars(-extra)} less than if you'd changed nothing."
+  }
+
+  if kept.today == 0 { "Run the clock to see it add up." } else { the_same }
+}
+
+test "after any step, the comparison is with the unchanged quarter at that moment" with test_tabs {
+  set_time_limit(180s)
+  tab = open_tab("/")
+  for step in [each(Step.all), :next_day, :next_week] {
+    take_step(tab, step)
+    if tab.is_visible("Close") { tab.click("Close") }
+    expect sentence(tab)
+      == true_comparison(json.decode<Diary>(tab.stored(:local, "quarter") else ""))
+  }
 }
