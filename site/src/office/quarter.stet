@@ -90,6 +90,9 @@ pub fn Quarter.is_over(self) -> Bool { @office.today >= calendar.quarter_days }
 
 pub fn Quarter.costs(self) -> Costs { costs.to_date(@office).since(@opening_costs) }
 
+// What the quarter would have cost by this moment with none of her decisions.
+pub fn Quarter.yardstick_costs(self) -> Costs { costs.to_date(@yardstick).since(@opening_costs) }
+
 pub fn Quarter.finish_day(edit self) {
   claim if old @is_over() { self == old self } else { @office.today == old @office.today + 1 }
 
@@ -106,7 +109,7 @@ pub fn Quarter.finish_day(edit self) {
   end_day(edit @yardstick)
   @evenings.push(Evening {
     ours: @costs(),
-    yardstick: costs.to_date(@yardstick).since(@opening_costs),
+    yardstick: @yardstick_costs(),
     held: @office.books.holds().size,
     tolerances: @office.books.tolerances,
   })

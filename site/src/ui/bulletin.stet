@@ -43,7 +43,7 @@ view Result() {
   <div class="result">
     <h2>"The quarter cost {dollars(session.current.costs().total())}"</h2>
     <p>
-      "{cost_chart.comparison(session.current.evenings)} "
+      "{cost_chart.comparison(session.current)} "
       "You leave {session.held.size.with_noun("invoice", "invoices")} on hold, "
       "{session.overdue_count} of them overdue."
     </p>

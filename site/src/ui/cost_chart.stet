@@ -1,5 +1,5 @@
 // The quarter's costs day by day, beside what they would have been with no changes.
-import ../office/quarter { Evening }
+import ../office/quarter { Quarter }
 import ../world/calendar
 import ./session
 import ./words { dollars }
@@ -17,7 +17,7 @@ pub view CostChart() {
   <section class="panel">
     <hgroup>
       <h2>"What it has cost"</h2>
-      <p class="comparison">{comparison(@evenings)}</p>
+      <p class="comparison">{comparison(session.current)}</p>
     </hgroup>
     <svg
       viewBox="-38 -8 {plot_width + 42} {plot_height + 26}"
@@ -56,9 +56,10 @@ view Axes(top: Int) {
   }
 }
 
-pub fn comparison(evenings: [Evening]) -> Text {
-  latest = evenings.last() else return "Run the clock to see it add up."
-  saved = latest.yardstick.total() - latest.ours.total()
+// This is as things stand now, while the chart goes by the days that have ended.
+pub fn comparison(quarter: Quarter) -> Text {
+  saved = quarter.yardstick_costs().total() - quarter.costs().total()
+  if saved == 0 and quarter.evenings.is_empty() { return "Run the clock to see it add up." }
   if saved == 0 { return "The same as if you'd changed nothing." }
   "{dollars(saved.abs())} {if saved > 0 { "less" } else { "more" }} than if you'd changed nothing."
 }
