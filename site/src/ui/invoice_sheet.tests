@@ -2,7 +2,7 @@ import test_tabs { css, open_tab, wait }
 import ../office/diary { Diary }
 import ../rules/triage { Cause }
 import ../world/calendar
-import ./reading { figures, find_settled }
+import ./reading { figures, find_settled, open_hold, open_quarter, saved_notes }
 
 with test_tabs
 
@@ -128,4 +128,28 @@ test "the question names the invoice that a yes then pays" {
   expect tab.texts(css("dialog h2")).last() == "Pay INV-{number} as billed?"
   for label in ["Pay in full", "Close"] { tab.click(label) }
   expect find_settled(tab, number)[2] == "Paid anyway"
+}
+
+test "a yes that another tab has overtaken pays nothing and says so, and can be given again" {
+  set_time_limit(120s)
+  tab = open_quarter(Diary { today: 30 })
+  other = open_tab("/")
+  open_hold(tab, 4579)
+  tab.click("Pay anyway")
+  is_next_day = each(false, true)
+  if is_next_day {
+    other.click("Next day")
+  } else {
+    other.type("Call once the chance is under", "55")
+  }
+
+  (shown, notes) = (figures(other), saved_notes(other))
+  tab.click("Pay in full")
+  expect figures(tab) == shown and saved_notes(tab) == notes
+  expect tab.has_text(css("body"), "Another tab had changed the quarter, so nothing was done.")
+  if is_next_day { return }
+
+  open_hold(tab, 4579)
+  for label in ["Pay anyway", "Pay in full"] { tab.click(label) }
+  expect tab.texts(css(".verdict p"))[0] == "$5,201.69 was paid on Apr 12, on your say-so."
 }
