@@ -1,5 +1,6 @@
 import json
 import test_tabs { BrowserTab, css, open_tab, role, wait }
+import ./reading { open_quarter }
 
 with test_tabs
 
@@ -66,4 +67,28 @@ test "a step from a quarter that's out of date isn't taken, and the page catches
   expect tab.value("Statement calls") == ""
   tab.reload()
   expect tab.texts(quarter) == shown and shown.size == 9
+}
+
+test "whatever another tab does during a question, a yes is either carried out or answered" {
+  set_time_limit(300s)
+  (presses, yes) = each<(List<Text>, Text)>(
+    (["Hold 4229", "Pay anyway"], "Pay in full"),
+    (["Suppliers", "Accept prices from Dunmore Chemical"], "Accept and pay"),
+    (["Start over", "With new invoices"], "Go back"),
+  )
+  newer = each(
+    Diary {},
+    Diary { today: 3 },
+    Diary { notes: [Note { day: 0, decision: :call_below(20) }] },
+    Diary { seed: 6 },
+  )
+
+  tab = open_quarter(Diary {})
+  for label in presses { tab.press_in(label, "enter") }
+  tab.store(:local, "quarter", json.encode(newer), is_heard: each(true, false))
+  tab.click(yes)
+  is_done = json.decode<Diary>(tab.stored(:local, "quarter") else "") != newer
+  is_told = tab.has_text(css("body"), "Another tab had changed the quarter, so nothing was done.")
+  expect is_done != is_told
+  expect is_done == (newer == Diary {} or yes == "Go back")
 }
