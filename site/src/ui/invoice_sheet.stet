@@ -100,8 +100,12 @@ action pay_anyway(hold: Hold) {
 
   question = "Pay INV-{hold.number} as billed?"
   detail = "It doesn't match. Anything that wasn't agreed or delivered is an overpayment."
-  is_sure = await session.ask(question, detail, "Pay in full")
+  if not await session.ask(question, detail, "Pay in full") { return }
 
   // Another tab may have moved the quarter on while the question was up, which closes the sheet.
-  if is_sure and session.opened == hold.place { session.decide(:pay_anyway(hold.place)) }
+  if session.opened == hold.place {
+    session.decide(:pay_anyway(hold.place))
+  } else {
+    session.say_overtaken()
+  }
 }
