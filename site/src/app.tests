@@ -1,26 +1,26 @@
 import test_tabs { css, open_tab, wait }
+import ./ui/playing { price_slider }
+import ./ui/reading { date }
 
 with test_tabs
-
-const date = css(".today strong")
 
 test "the clock runs at the chosen speed until it's paused" {
   tab = open_tab("/")
   tab.click("Run")
   wait(3.1s)
-  expect tab.texts(date) == ["Wed, Mar 3"]
+  expect date(tab) == "Wed, Mar 3"
   tab.type("Speed", "Fast")
   wait(1.6s)
   tab.click("Pause")
   wait(1m)
-  expect tab.texts(date) == ["Mon, Mar 8"]
+  expect date(tab) == "Mon, Mar 8"
 }
 
 test "Next week goes to the next Monday" {
   tab = open_tab("/")
   tab.click("Next day")
   tab.click("Next week")
-  expect tab.texts(date) == ["Mon, Mar 8"] and tab.is_visible("Week 2 of 13")
+  expect date(tab) == "Mon, Mar 8" and tab.is_visible("Week 2 of 13")
 }
 
 test "two tabs show one quarter, and only one of their clocks runs" {
@@ -30,7 +30,7 @@ test "two tabs show one quarter, and only one of their clocks runs" {
   wait(500ms)
   second.click("Run")
   wait(4.2s)
-  expect first.texts(date) == ["Thu, Mar 4"] and second.is_visible("Run")
+  expect date(first) == "Thu, Mar 4" and second.is_visible("Run")
   expect first.texts(css("main")) == second.texts(css("main"))
 }
 
@@ -39,25 +39,25 @@ test "a tab that missed another's saves doesn't put the saved quarter back" {
   tab.store(:local, "quarter", `{"seed": 2, "today": 20, "notes": []}`, is_heard: false)
   tab.click("Next day")
   tab.reload()
-  expect tab.texts(date) == ["Mon, Mar 29"]
+  expect date(tab) == "Mon, Mar 29"
 }
 
 test "a damaged save gives a fresh quarter" {
   tab = open_tab("/")
   tab.store(:local, "quarter", `{"seed": 2, "today": 900, "notes": []}`)
   tab.reload()
-  expect tab.texts(date) == ["Mon, Mar 1"]
+  expect date(tab) == "Mon, Mar 1"
   tab.store(:local, "quarter", `{"seed": 2, "today": 9, "notes": []}`)
-  expect tab.texts(date) == ["Fri, Mar 12"]
+  expect date(tab) == "Fri, Mar 12"
 }
 
 test "the office goes on when the browser can't save, and catches up when it can" {
   tab = open_tab("/")
   tab.set_storage_full(true)
-  tab.type("Price above the order", "20")
+  tab.type(price_slider, "20")
   tab.click("Apply")
   tab.click("Next day")
-  expect tab.texts(date) == ["Tue, Mar 2"]
+  expect date(tab) == "Tue, Mar 2"
   tab.set_storage_full(false)
   tab.click("Next day")
   shown = tab.texts(css("main"))

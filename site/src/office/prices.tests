@@ -1,17 +1,11 @@
-import ../rules/ledger { Place }
 import ../rules/papers { Invoice }
 import ../world/calendar
 import ../world/deals { Deal }
 import ./diary { Diary }
 import ./payouts { Payout }
-import ./samples { billed_twice, idle, sample }
+import ./samples { apr_12, billed_twice, idle, place_of, sample }
 
 const apr_2 = 24
-const apr_12 = 30
-
-fn place_of(seen: Office, number: Int) -> Place {
-  seen.books.places_where(entry => entry.invoice.number == number)[0]
-}
 
 fn payout(seen: Office, number: Int) -> Payout {
   payouts.payout_on(seen, place_of(seen, number)) else panic("the invoice is still on hold")

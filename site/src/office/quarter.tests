@@ -2,7 +2,7 @@ import ../rules/papers { Authority }
 import ../rules/triage { Cause }
 import ../world/deals { Deal }
 import ./holds
-import ./samples
+import ./samples { place_of }
 
 fn played(seed: Int, limits: Tolerances) -> Quarter {
   var quarter = Quarter(seed)
@@ -23,10 +23,6 @@ fn run_until(edit quarter: Quarter, date: Str) {
   }
 }
 
-fn place_of(quarter: Quarter, number: Int) -> Place {
-  quarter.office.books.places_where(entry => entry.invoice.number == number)[0]
-}
-
 // This is none unless the invoice is on hold and needs a call.
 fn call_needed_for(quarter: Quarter, number: Int) -> Cause? {
   holds.all(quarter.office).first_where(hold => hold.number == number and hold.needs_call)?.cause
@@ -34,7 +30,7 @@ fn call_needed_for(quarter: Quarter, number: Int) -> Cause? {
 
 // When the invoice was settled, on whose authority, and for how many cents.
 fn outcome(quarter: Quarter, number: Int) -> (Text, Authority, Int) {
-  settled = quarter.office.books.entry(place_of(quarter, number)).settlement
+  settled = quarter.office.books.entry(place_of(quarter.office, number)).settlement
     else panic("the invoice is still on hold")
   (calendar.date(settled.day), settled.authority, settled.amount())
 }
@@ -117,7 +113,7 @@ test "a copy stays on hold when a receipt comes, and the real invoice is paid" {
 test "a copy that's called about first is canceled that day" {
   var quarter = Quarter(6)
   run_until(edit quarter, "Mar 16")
-  quarter.decide(:set_urgent(place_of(quarter, 4378), true))
+  quarter.decide(:set_urgent(place_of(quarter.office, 4378), true))
   quarter.finish_day()
   expect outcome(quarter, 4378) == ("Mar 16", :person(:cancel), 0)
 }
@@ -125,14 +121,14 @@ test "a copy that's called about first is canceled that day" {
 test "a copy can be paid anyway" {
   var quarter = Quarter(6)
   run_until(edit quarter, "Mar 16")
-  quarter.decide(:pay_anyway(place_of(quarter, 4378)))
+  quarter.decide(:pay_anyway(place_of(quarter.office, 4378)))
   expect outcome(quarter, 4378) == ("Mar 16", :person(:pay_as_billed), 730_800)
 }
 
 test "a copy that's paid anyway is overpaid in full, and the real invoice is still paid" {
   var quarter = Quarter(6)
   run_until(edit quarter, "Mar 16")
-  quarter.decide(:pay_anyway(place_of(quarter, 4378)))
+  quarter.decide(:pay_anyway(place_of(quarter.office, 4378)))
   run_until(edit quarter, "Mar 22")
   expect outcome(quarter, 4375) == ("Mar 19", :person(:pay_what_matches), 730_800)
   expect quarter.costs().undelivered == 730_800
@@ -141,7 +137,7 @@ test "a copy that's paid anyway is overpaid in full, and the real invoice is sti
 test "a copy is held on arrival, though every receipt on its order is in" {
   var quarter = Quarter(1)
   run_until(edit quarter, "Mar 12")
-  expect quarter.office.books.orders[place_of(quarter, 4351).order].receipts.size == 3
+  expect quarter.office.books.orders[place_of(quarter.office, 4351).order].receipts.size == 3
   expect call_needed_for(quarter, 4351) == :duplicate
   quarter.finish_day()
   expect outcome(quarter, 4348) == ("Mar 12", :person(:pay_what_matches), 768_400)
@@ -151,8 +147,8 @@ test "once a short invoice is paid anyway, the next isn't left to wait for a rec
   var quarter = Quarter(2)
   run_until(edit quarter, "Mar 2")
   expect call_needed_for(quarter, 4351) == :short
-  quarter.decide(:pay_anyway(place_of(quarter, 4351)))
-  papers = quarter.office.books.orders[place_of(quarter, 4352).order]
+  quarter.decide(:pay_anyway(place_of(quarter.office, 4351)))
+  papers = quarter.office.books.orders[place_of(quarter.office, 4352).order]
   expect papers.entries[1].is_held() and papers.receipts.size == 1
   expect call_needed_for(quarter, 4352) == :short
 }

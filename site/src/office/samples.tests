@@ -1,9 +1,12 @@
 // Small deals for the office's tests, whose figures are easy to work out by hand.
+import ../rules/ledger { Place }
 import ../rules/papers { Day, Invoice }
 import ../rules/tolerances { Cents, Line, Units }
 import ../world/cast { Site }
 import ../world/deals { Deal, Delivery }
 import ./office { Call, Inquiry, Office }
+
+pub const apr_12 = 30
 
 // 100 units at $10 are ordered, delivered and billed on day 0. Alder gives 2% off until day 8.
 pub fn sample(
@@ -61,4 +64,8 @@ pub fn idle(edit opened: Office, days: Int) {
 pub fn asked(call: Call) -> Inquiry {
   :hold(inquiry) = call.topic else panic("it was a statement call")
   inquiry
+}
+
+pub fn place_of(seen: Office, number: Int) -> Place {
+  seen.books.places_where(entry => entry.invoice.number == number)[0]
 }

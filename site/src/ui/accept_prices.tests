@@ -2,22 +2,16 @@
 import json
 import test_tabs { BrowserTab, css, open_tab, role, wait }
 import ../office/diary { Diary, Note, QuarterDay }
+import ../office/samples { apr_12 }
 import ../world/cast { Supplier }
-import ./reading { figures, find_row, find_settled, open_quarter, saved_notes }
+import ./playing { open_quarter, open_suppliers, price_slider, units_slider }
+import ./reading { date, figures, find_row, find_settled, is_told_nothing_was_done, saved_notes }
 
 with test_tabs
 
-const apr_12 = 30
 const yes = "Accept and pay"
-const date = css(".today strong")
 
 fn button(supplier: Supplier) -> Text { "Accept prices from {supplier.label}" }
-
-fn open_suppliers(today: QuarterDay) -> BrowserTab {
-  tab = open_quarter(Diary { today })
-  tab.click(role(:tab, "Suppliers"))
-  tab
-}
 
 fn question(tab: BrowserTab) -> List<Text> { tab.texts(css("dialog h2, dialog p")) }
 
@@ -93,14 +87,14 @@ test "the question and the buttons go by the tolerances in force" {
   expect question(tab)[1].starts_with("This settles 1 invoice for the ")
   tab.click("Cancel")
 
-  tab.type("Units with no receipt", "20")
+  tab.type(units_slider, "20")
   for label in ["Apply", button(:dunmore)] { tab.click(label) }
   expect question(tab)[1].starts_with("This settles 8 invoices for the $39,087.54 billed")
 }
 
 test "with 2.0% on price, there's nothing to accept" {
   tab = open_suppliers(apr_12)
-  tab.type("Price above the order", "20")
+  tab.type(price_slider, "20")
   tab.click("Apply")
   expect offered(tab).is_empty()
 }
@@ -109,10 +103,10 @@ test "the clock waits for her answer, and then goes on" {
   tab = open_suppliers(apr_12)
   for label in ["Run", button(:dunmore)] { tab.click(label) }
   wait(1m)
-  expect tab.texts(date) == ["Mon, Apr 12"]
+  expect date(tab) == "Mon, Apr 12"
   tab.click(each(yes, "Cancel"))
   wait(2s)
-  expect tab.texts(date) == ["Tue, Apr 13"]
+  expect date(tab) == "Tue, Apr 13"
 }
 
 test "a yes pays nothing if another tab changed the quarter while the question was up" {
@@ -123,14 +117,14 @@ test "a yes pays nothing if another tab changed the quarter while the question w
   if each(true, false) {
     other.click("Next day")
   } else {
-    other.type("Units with no receipt", "20")
+    other.type(units_slider, "20")
     other.click("Apply")
   }
 
   (shown, notes) = (figures(other), saved_notes(other))
   tab.click(yes)
   expect figures(tab) == shown and saved_notes(tab) == notes
-  expect tab.has_text(css("body"), "Another tab had changed the quarter, so nothing was done.")
+  expect is_told_nothing_was_done(tab)
 }
 
 test "the quarter costs less for it, and no price can be accepted once it's over" {

@@ -1,6 +1,7 @@
 import test_tabs { css, open_tab, wait }
 import ../office/diary { Diary }
-import ./reading { figures, numbers, open_quarter }
+import ./playing { leave, open_quarter, price_slider }
+import ./reading { figures, numbers }
 
 with test_tabs
 
@@ -19,7 +20,7 @@ test "the clock stops at the end, and the same quarter can be tried again" {
   tab.click("Run")
   wait(1m)
   expect tab.is_disabled("Run") and tab.is_disabled("Next day")
-  expect tab.is_disabled("Price above the order")
+  expect tab.is_disabled(price_slider)
 
   // Each of the four figures is rounded to a dollar by itself.
   expect (numbers(tab, ".result h2")[0] - figures(tab)[2..].sum()).abs() <= 1

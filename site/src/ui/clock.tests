@@ -1,21 +1,18 @@
 // No day passes while she's reading, answering a question or weighing a change.
-import test_tabs { BrowserTab, css, open_tab, role, wait }
+import test_tabs { BrowserTab, css, open_tab, wait }
 import ../office/diary { Diary }
-import ./reading { figures, numbers, open_hold, open_quarter }
+import ../office/samples { apr_12 }
+import ./playing { Thought, begin, leave, open_hold, open_quarter, price_slider }
+import ./reading { date, figures, numbers }
 import ./session { Pace }
 
 with test_tabs
-
-const apr_12 = 30
-const price = "Price above the order"
-
-fn date(tab: BrowserTab) -> Text { tab.texts(css(".today strong"))[0] }
 
 test "moving a tolerance pauses the clock, so Apply pays what the preview said" {
   set_time_limit(120s)
   tab = open_quarter(Diary { today: apr_12 })
   tab.click("Run")
-  tab.type(price, "50")
+  tab.type(price_slider, "50")
   wait(10s)
   expect date(tab) == "Mon, Apr 12" and tab.is_visible("Run")
   expect numbers(tab, ".preview strong") == [28] and numbers(tab, ".preview b")[1] == 1321
@@ -30,14 +27,14 @@ test "the clock can be run again with a draft, until a slider next moves" {
   set_time_limit(120s)
   tab = open_quarter(Diary { today: apr_12 })
   tab.click("Run")
-  tab.type(price, "50")
+  tab.type(price_slider, "50")
   tab.click("Run")
   wait(3.1s)
-  expect date(tab) == "Wed, Apr 14" and tab.value(price) == "50" and tab.is_visible("Apply")
+  expect date(tab) == "Wed, Apr 14" and tab.value(price_slider) == "50" and tab.is_visible("Apply")
 
-  tab.press_in(price, "left")
+  tab.press_in(price_slider, "left")
   wait(10s)
-  expect date(tab) == "Wed, Apr 14" and tab.value(price) == "49"
+  expect date(tab) == "Wed, Apr 14" and tab.value(price_slider) == "49"
 }
 
 test "the clock waits at the question of starting over, and goes on after a no" {
@@ -79,38 +76,6 @@ test "a sheet stops another tab's clock, and so stays open" {
   open_hold(tab, 4579)
   wait(10s)
   expect date(tab) == "Mon, Apr 12" and tab.has_text(css("dialog h2"), "INV-4579")
-}
-
-// Each thing that she stops to think about.
-type Thought =
-  | sheet_by_mark
-  | sheet_by_number
-  | pay_anyway
-  | accept_prices
-  | same_invoices
-  | new_invoices
-  | price_draft
-  | units_draft
-
-fn begin(tab: BrowserTab, thought: Thought) {
-  match thought {
-    :sheet_by_mark => tab.click("Hold 4229")
-    :sheet_by_number => tab.click("INV-4167")
-    :pay_anyway => for label in ["Hold 4229", "Pay anyway"] { tab.click(label) }
-    :accept_prices => {
-      tab.click(role(:tab, "Suppliers"))
-      tab.click("Accept prices from Dunmore Chemical")
-    }
-    :same_invoices => for label in ["Start over", "With the same invoices"] { tab.click(label) }
-    :new_invoices => for label in ["Start over", "With new invoices"] { tab.click(label) }
-    :price_draft => tab.type(price, "20")
-    :units_draft => tab.press_in("Units with no receipt", "right")
-  }
-}
-
-fn leave(tab: BrowserTab) {
-  if tab.is_visible("Discard") { tab.click("Discard") }
-  for _ in 0..tab.count(css("dialog")) { tab.press("escape") }
 }
 
 test "whatever she stops to think about, nothing changes behind it" {
@@ -164,7 +129,7 @@ test "another tab's clock is stopped each time, and not only when she begins" {
   is_draft = each(true, false)
   begin(tab, if is_draft { :price_draft } else { :sheet_by_mark })
   other.click("Run")
-  if is_draft { tab.type(price, "30") } else { tab.click("Pay anyway") }
+  if is_draft { tab.type(price_slider, "30") } else { tab.click("Pay anyway") }
   wait(10s)
   expect date(tab) == "Mon, Mar 1" and other.is_visible("Run")
 }

@@ -1,10 +1,12 @@
-import json
 import test_tabs { BrowserTab, css, open_tab }
 import ../office/diary { Diary, Note }
 import ../office/office { Office }
+import ../office/samples { apr_12 }
 import ../rules/tolerances { Tolerances }
-import ./reading { figures, numbers, open_hold, open_quarter }
-import ./session { Step, take_step }
+import ./playing {
+  Step, open_hold, open_quarter, patience_slider, price_slider, take_step, units_slider,
+}
+import ./reading { figures, numbers, saved_quarter }
 
 // The quarter's missed discounts, worked out from the papers and not by costs.stet.
 fn audit_missed(closed: Office) -> Int {
@@ -73,8 +75,8 @@ test "the figures and the chart agree with an audit of the whole quarter" with t
   yardstick = untouched.0 + untouched.1 + untouched.2
 
   tab = open_tab("/")
-  tab.type("Price above the order", "10")
-  tab.type("Units with no receipt", "15")
+  tab.type(price_slider, "10")
+  tab.type(units_slider, "15")
   tab.click("Apply")
   for _ in 0..13 { tab.click("Next week") }
 
@@ -94,8 +96,6 @@ test "the figures and the chart agree with an audit of the whole quarter" with t
   }
 }
 
-const apr_12 = 30
-const price = "Price above the order"
 const the_same = "The same as if you'd changed nothing."
 
 fn sentence(tab: BrowserTab) -> Text { tab.texts(css(".comparison"))[0] }
@@ -120,11 +120,11 @@ test "a decision shows in the comparison at once, and after a reload" with test_
     }
     :accept_prices => take_step(tab, :accept_prices)
     :loosen | :loosen_and_step => {
-      tab.type(price, "50")
+      tab.type(price_slider, "50")
       tab.click("Apply")
       if change == :loosen_and_step { tab.click("Next day") }
     }
-    :patience => tab.type("Call once the chance is under", "95")
+    :patience => tab.type(patience_slider, "95")
   }
 
   expect sentence(tab) == expected
@@ -137,7 +137,7 @@ test "on the first morning, the comparison waits only until there's a difference
   expect sentence(tab) == "Run the clock to see it add up."
   take_step(tab, :patience)
   expect sentence(tab) == "Run the clock to see it add up."
-  tab.type(price, "50")
+  tab.type(price_slider, "50")
   tab.click("Apply")
   expect sentence(tab) == "$302 more than if you'd changed nothing."
 }
@@ -162,7 +162,6 @@ test "after any step, the comparison is with the unchanged quarter at that momen
   for step in [each(Step.all), :next_day, :next_week] {
     take_step(tab, step)
     if tab.is_visible("Close") { tab.click("Close") }
-    expect sentence(tab)
-      == true_comparison(json.decode<Diary>(tab.stored(:local, "quarter") else ""))
+    expect sentence(tab) == true_comparison(saved_quarter(tab))
   }
 }

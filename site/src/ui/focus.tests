@@ -1,7 +1,8 @@
 // Where the keyboard's focus goes when the control that had it is removed or disabled.
 import test_tabs { BrowserTab, css, open_tab, wait }
 import ../office/diary { Diary, QuarterDay }
-import ./reading { figures, open_quarter }
+import ./playing { open_quarter, price_slider }
+import ./reading { figures }
 
 with test_tabs
 
@@ -21,7 +22,7 @@ fn tab_to_and_press(tab: BrowserTab, label: Str) {
 
 test "the focus stays in the tolerances form after Apply" {
   tab = open_tab("/")
-  tab.press_in("Price above the order", "right")
+  tab.press_in(price_slider, "right")
   tab_to_and_press(tab, "Apply")
   expect tab.texts(css(".reading strong"))[0] == "0.4%" and not tab.is_visible("Apply")
   expect has_focus_in(tab, "form")
@@ -37,13 +38,12 @@ test "an invoice can be paid anyway with only the keyboard, and the focus stays 
 // On this day, she presses these controls in turn, and the focus should end up in `home`.
 data Journey { today: QuarterDay = 0, presses: List<Text>, home: Text }
 
-const price = "Price above the order"
 const accept = "Accept prices from Dunmore Chemical"
 
 // Each way that a press removes or disables its own control, or the one that opened its dialog.
 const journeys: List<Journey> = [
   Journey { presses: ["Apply"], home: "form" },
-  Journey { presses: [price], home: "form" },
+  Journey { presses: [price_slider], home: "form" },
   Journey { presses: ["Discard"], home: "form" },
   Journey { presses: ["INV-4167", "Call first", "Close"], home: "[role=tabpanel]" },
   Journey { presses: ["INV-4167", "Pay anyway", "Cancel"], home: ".invoice" },
@@ -64,7 +64,7 @@ test "no press leaves the keyboard without a place, or takes it far from where i
   tab = open_quarter(Diary { today: journey.today })
 
   // The form has no buttons until a slider has moved.
-  if journey.home == "form" { tab.press_in(price, "right") }
+  if journey.home == "form" { tab.press_in(price_slider, "right") }
   for label in journey.presses {
     tab.press_in(label, "enter")
     wait(2s)

@@ -2,7 +2,7 @@
 import test_tabs { css, open_tab, role }
 import ../office/diary { Diary }
 import ../office/holds
-import ./reading { open_quarter }
+import ./playing { open_quarter }
 
 with test_tabs
 

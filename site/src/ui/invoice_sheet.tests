@@ -1,8 +1,10 @@
 import test_tabs { css, open_tab, wait }
 import ../office/diary { Diary }
+import ../office/samples { apr_12 }
 import ../rules/triage { Cause }
 import ../world/calendar
-import ./reading { figures, find_settled, open_hold, open_quarter, saved_notes }
+import ./playing { open_hold, open_quarter, patience_slider }
+import ./reading { date, figures, find_settled, is_told_nothing_was_done, saved_notes }
 
 with test_tabs
 
@@ -20,7 +22,7 @@ test "the clock waits while an invoice is open" {
   expect tab.texts(css(".verdict strong")) == ["Needs a call"]
   tab.press("escape")
   wait(2s)
-  expect tab.texts(css(".today strong")) == ["Tue, Mar 2"]
+  expect date(tab) == "Tue, Mar 2"
 }
 
 test "paying anyway asks first, and overpays by what was billed above the order" {
@@ -61,7 +63,7 @@ test "a payment isn't made if another tab has moved on since it was asked about"
   other = open_tab("/")
   tab.click("Hold {example(:price).number}")
   tab.click("Pay anyway")
-  other.type("Call once the chance is under", "55")
+  other.type(patience_slider, "55")
   tab.click("Pay in full")
   expect figures(tab)[3] == 0
 }
@@ -132,21 +134,17 @@ test "the question names the invoice that a yes then pays" {
 
 test "a yes that another tab has overtaken pays nothing and says so, and can be given again" {
   set_time_limit(120s)
-  tab = open_quarter(Diary { today: 30 })
+  tab = open_quarter(Diary { today: apr_12 })
   other = open_tab("/")
   open_hold(tab, 4579)
   tab.click("Pay anyway")
   is_next_day = each(false, true)
-  if is_next_day {
-    other.click("Next day")
-  } else {
-    other.type("Call once the chance is under", "55")
-  }
+  if is_next_day { other.click("Next day") } else { other.type(patience_slider, "55") }
 
   (shown, notes) = (figures(other), saved_notes(other))
   tab.click("Pay in full")
   expect figures(tab) == shown and saved_notes(tab) == notes
-  expect tab.has_text(css("body"), "Another tab had changed the quarter, so nothing was done.")
+  expect is_told_nothing_was_done(tab)
   if is_next_day { return }
 
   open_hold(tab, 4579)

@@ -1,7 +1,9 @@
 // What the page says of due days and late fees. Mar 12 is day 9, Mar 22 is 15, and Apr 12 is 30.
 import test_tabs { css, role }
 import ../office/diary { Diary, Note, QuarterDay }
-import ./reading { figures, find_row, find_settled, open_hold, open_quarter }
+import ../office/samples { apr_12 }
+import ./playing { open_hold, open_quarter, price_slider }
+import ./reading { figures, find_row, find_settled }
 
 with test_tabs
 
@@ -55,7 +57,7 @@ test "an invoice that's paid anyway late pays its fees on the sum billed" {
 }
 
 test "an old copy has no due day, and is paid anyway with no fee" {
-  tab = open_quarter(Diary { today: 30 })
+  tab = open_quarter(Diary { today: apr_12 })
   open_hold(tab, 4062)
   expect tab.texts(sentences)[2] == "A copy is never due."
   for label in ["Pay anyway", "Pay in full"] { tab.click(label) }
@@ -111,8 +113,8 @@ test "the list of calls gives each due day, and marks one that has passed" {
 }
 
 test "the preview says how many of the holds that would clear are overdue" {
-  tab = open_quarter(Diary { today: 30 })
-  tab.type("Price above the order", "10")
+  tab = open_quarter(Diary { today: apr_12 })
+  tab.type(price_slider, "10")
   expect tab.texts(css(".preview p")) == ["Would clear 22 holds now, 6 of them overdue"]
   tab.click("Apply")
   expect tab.texts(css(".figures .late dd")) == ["$1,535", "19 invoices are overdue"]

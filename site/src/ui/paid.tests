@@ -3,7 +3,8 @@ import test_tabs { BrowserTab, css, open_tab }
 import ../office/diary { Diary, Note, QuarterDay }
 import ../office/office { Office }
 import ../rules/ledger { Place }
-import ./reading { figures, find_settled, number_in, open_quarter }
+import ./playing { open_quarter }
+import ./reading { figures, find_settled, number_in }
 import ./rows
 import ./words { dollars, exact_dollars }
 

@@ -1,15 +1,14 @@
 import test_tabs { css, open_tab }
 import ../office/diary { Diary }
+import ./playing { patience_slider, price_slider, units_slider }
 import ./reading { figures, numbers }
 
 with test_tabs
 
-const price = "Price above the order"
-
 test "applying tolerances does what the preview said, and lasts over a reload" {
   tab = open_tab("/")
   before = figures(tab)
-  tab.type(price, "20")
+  tab.type(price_slider, "20")
   count = numbers(tab, ".preview strong")[0]
   overpriced = numbers(tab, ".preview b")[1]
   expect count > 0 and overpriced > 0 and figures(tab) == before
@@ -25,29 +24,29 @@ test "applying tolerances does what the preview said, and lasts over a reload" {
 test "a draft isn't in force while days pass, and can be discarded" {
   tab = open_tab("/")
   untouched = open_tab("/", browser: "other")
-  tab.type(price, "50")
-  tab.type("Units with no receipt", "50")
+  tab.type(price_slider, "50")
+  tab.type(units_slider, "50")
   tab.click("Next week")
   untouched.click("Next week")
-  expect figures(tab) == figures(untouched) and tab.value(price) == "50"
+  expect figures(tab) == figures(untouched) and tab.value(price_slider) == "50"
   tab.click("Discard")
-  expect tab.value(price) == "3" and not tab.is_visible("Apply")
+  expect tab.value(price_slider) == "3" and not tab.is_visible("Apply")
 }
 
 test "with no patience every hold needs a call, and that can be taken back" {
   tab = open_tab("/")
   before = figures(tab)
-  tab.type("Call once the chance is under", "100")
+  tab.type(patience_slider, "100")
   expect figures(tab)[..2] == [before[0] + before[1], 0]
-  tab.type("Call once the chance is under", "50")
+  tab.type(patience_slider, "50")
   expect figures(tab) == before
 }
 
 test "each of the preview's sums is beside its own words" {
   released = preview.release(Diary {}.replay().office, Tolerances { price: 20, quantity: 30 })
   tab = open_tab("/")
-  tab.type(price, "20")
-  tab.type("Units with no receipt", "30")
+  tab.type(price_slider, "20")
+  tab.type(units_slider, "30")
   expect tab.texts(css(".preview li")) == [
     "Discounts earned {dollars(released.discounts)}",
     "Paid above order prices {dollars(released.overpriced)}",

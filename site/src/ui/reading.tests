@@ -1,19 +1,21 @@
-// Helpers that read figures back from the page.
+// Helpers that read the page and its save. Those that press its controls are in playing.tests.
 import json
-import test_tabs { BrowserTab, css, open_blank_tab, role, wait }
+import test_tabs { BrowserTab, css, role, wait }
 import ../office/diary { Diary, Note }
 
-pub fn open_quarter(kept: Diary) -> BrowserTab { open_saved(json.encode(kept)) }
-
-pub fn open_saved(text: Str) -> BrowserTab {
-  tab = open_blank_tab()
-  tab.store(:local, "quarter", text)
-  tab.visit("/")
-  tab
+pub fn saved_quarter(tab: BrowserTab) -> Diary {
+  json.decode<Diary>(tab.stored(:local, "quarter") else "")
 }
 
-pub fn saved_notes(tab: BrowserTab) -> List<Note> {
-  json.decode<Diary>(tab.stored(:local, "quarter") else "").notes
+pub fn saved_notes(tab: BrowserTab) -> List<Note> { saved_quarter(tab).notes }
+
+pub fn date(tab: BrowserTab) -> Text {
+  [shown] = tab.texts(css(".today strong")) else panic("the page doesn't show just one date")
+  shown
+}
+
+pub fn is_told_nothing_was_done(tab: BrowserTab) -> Bool {
+  tab.has_text(css("body"), "Another tab had changed the quarter, so nothing was done.")
 }
 
 pub fn number_in(text: Str) -> Int {
@@ -33,12 +35,6 @@ pub fn numbers(tab: BrowserTab, selector: Str) -> List<Int> {
 pub fn figures(tab: BrowserTab) -> List<Int> { numbers(tab, ".figure") }
 
 pub fn find_settled(tab: BrowserTab, number: Int) -> List<Text> { find_row(tab, "Settled", number) }
-
-// Opens the sheet of a hold that needs a call, which may have no room for a mark in its lane.
-pub fn open_hold(tab: BrowserTab, number: Int) {
-  _ = find_row(tab, "Need a call", number)
-  tab.click(css("tbody .link"))
-}
 
 // Narrows a table to one invoice, and returns the cells of its row.
 pub fn find_row(tab: BrowserTab, register: Str, number: Int) -> List<Text> {

@@ -3,7 +3,8 @@ import test_tabs { BrowserTab, css, open_tab, role }
 import ../office/diary { Diary, Note }
 import ../office/holds
 import ../world/cast { Supplier }
-import ./reading { figures, find_settled, numbers, open_quarter }
+import ./playing { open_quarter, price_slider }
+import ./reading { figures, find_settled, numbers }
 
 with test_tabs
 
@@ -41,7 +42,7 @@ test "the first hold listed has its own figures, and is called that day" {
 test "a settled invoice shows the tolerances that it cleared under, not today's" {
   seen = Diary {}.replay().office
   tab = open_tab("/")
-  tab.type("Price above the order", "0")
+  tab.type(price_slider, "0")
   tab.click("Apply")
   tab.click(role(:tab, "Settled"))
   place = first_place(tab, seen.books)

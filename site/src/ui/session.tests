@@ -1,49 +1,8 @@
-import json
-import test_tabs { BrowserTab, css, open_tab, role, wait }
-import ./reading { open_quarter }
+import test_tabs { css, open_tab }
+import ./playing { Step, open_quarter, save_from_elsewhere, take_step }
+import ./reading { is_told_nothing_was_done, saved_quarter }
 
 with test_tabs
-
-// Each way that the page moves a quarter on.
-pub type Step =
-  | next_day
-  | next_week
-  | tick
-  | apply
-  | patience
-  | call_first
-  | pay_anyway
-  | assign
-  | statements
-  | accept_prices
-
-pub fn take_step(tab: BrowserTab, step: Step) {
-  match step {
-    :next_day => tab.click("Next day")
-    :next_week => tab.click("Next week")
-    :tick => {
-      tab.click("Run")
-      wait(2s)
-    }
-    :apply => {
-      tab.type("Price above the order", "20")
-      tab.click("Apply")
-    }
-    :patience => tab.type("Call once the chance is under", "80")
-    :call_first => for label in ["Hold 4229", "Call first"] { tab.click(label) }
-    :pay_anyway => for label in ["Hold 4229", "Pay anyway", "Pay in full"] { tab.click(label) }
-    :statements => tab.type("Statement calls", "Ben")
-    :accept_prices => {
-      tab.click(role(:tab, "Suppliers"))
-      for label in ["Accept prices from Dunmore Chemical", "Accept and pay"] { tab.click(label) }
-    }
-    :assign => {
-      tab.press_in("Move Tacoma", "space")
-      tab.press("left")
-      tab.press("space")
-    }
-  }
-}
 
 test "a step from a quarter that's out of date isn't taken, and the page catches up and says so" {
   set_time_limit(300s)
@@ -55,10 +14,10 @@ test "a step from a quarter that's out of date isn't taken, and the page catches
   )
 
   tab = open_tab("/")
-  tab.store(:local, "quarter", json.encode(newer), is_heard: false)
+  save_from_elsewhere(tab, newer, is_heard: false)
   take_step(tab, step)
-  expect json.decode<Diary>(tab.stored(:local, "quarter") else "") == newer
-  expect tab.has_text(css("body"), "Another tab had changed the quarter, so nothing was done.")
+  expect saved_quarter(tab) == newer
+  expect is_told_nothing_was_done(tab)
   expect not tab.has_text(css("body"), "Tolerances changed")
 
   // A draft of the tolerances is hers to keep, so it's left out.
@@ -85,10 +44,10 @@ test "whatever another tab does during a question, a yes is either carried out o
 
   tab = open_quarter(Diary {})
   for label in presses { tab.press_in(label, "enter") }
-  tab.store(:local, "quarter", json.encode(newer), is_heard: each(true, false))
+  save_from_elsewhere(tab, newer, is_heard: each(true, false))
   tab.click(yes)
-  is_done = json.decode<Diary>(tab.stored(:local, "quarter") else "") != newer
-  is_told = tab.has_text(css("body"), "Another tab had changed the quarter, so nothing was done.")
+  is_done = saved_quarter(tab) != newer
+  is_told = is_told_nothing_was_done(tab)
   expect is_done != is_told
   expect is_done == (newer == Diary {} or yes == "Go back")
 }

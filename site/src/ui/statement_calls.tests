@@ -2,7 +2,9 @@
 import test_tabs { BrowserTab, css, open_tab, role }
 import ../office/diary { Diary, Note }
 import ../office/quarter { Decision }
-import ./reading { figures, find_settled, numbers, open_hold, open_quarter }
+import ../office/samples { apr_12 }
+import ./playing { open_hold, open_quarter }
+import ./reading { figures, find_settled, numbers }
 
 with test_tabs
 
@@ -48,7 +50,7 @@ test "nobody makes statement calls at first, and the choice can be changed, and 
 }
 
 test "a statement call corrects three of a supplier's holds at any site, and cancels its copies" {
-  tab = open_quarter(Diary { today: 30 })
+  tab = open_quarter(Diary { today: apr_12 })
   tab.type(choice, "Ben")
   tab.click("Next day")
   expect called(tab, "ben") == dunmore + ["INV-4707"]
@@ -68,7 +70,7 @@ test "a statement call corrects three of a supplier's holds at any site, and can
 }
 
 test "an urgent hold takes a clerk's only call, and the statement has it the next day" {
-  tab = open_quarter(Diary { today: 30 })
+  tab = open_quarter(Diary { today: apr_12 })
   tab.type(choice, "Chloe")
   for label in ["Hold 4649", "Call first", "Close", "Next day"] { tab.click(label) }
   expect called(tab, "chloe") == ["INV-4649"] and find_settled(tab, 4649)[2] == "Corrected"

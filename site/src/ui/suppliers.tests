@@ -1,6 +1,7 @@
-import test_tabs { BrowserTab, css, role }
-import ../office/diary { Diary, QuarterDay }
-import ./reading { figures, number_in, open_quarter }
+import test_tabs { BrowserTab, css }
+import ../office/samples { apr_12 }
+import ./playing { open_suppliers }
+import ./reading { figures, number_in }
 
 with test_tabs
 
@@ -10,15 +11,9 @@ fn rows(tab: BrowserTab) -> List<List<Text>> {
   List.filled_by(cells.size / 7, at => cells[at * 7..at * 7 + 6].map(cell => cell))
 }
 
-fn open_suppliers(today: QuarterDay) -> BrowserTab {
-  tab = open_quarter(Diary { today })
-  tab.click(role(:tab, "Suppliers"))
-  tab
-}
-
 test "each supplier has a row, and the totals stay last when they're sorted" {
   totals: List<Text> = ["Total", "$508,542", "$52,318", "$54,288", "$3,433", "$1,535"]
-  tab = open_suppliers(30)
+  tab = open_suppliers(apr_12)
   expect tab.texts(css("thead th"))
     == ["Supplier", "Not overdue", "1–10 days", "11–20 days", "Over 20 days", "Late fees", "Prices"]
   expect rows(tab).map(row => row[0])

@@ -1,21 +1,17 @@
 // On a touch screen, scrolling never makes a decision.
-import json
 import test_tabs { BrowserTab, css, open_blank_tab, wait }
 import ../office/diary { Diary, QuarterDay }
+import ../office/samples { apr_12 }
+import ./playing { patience_slider, price_slider, save_from_elsewhere, units_slider }
 import ./reading { figures, saved_notes }
 
 with test_tabs
-
-const apr_12 = 30
-const price = "Price above the order"
-const units = "Units with no receipt"
-const patience = "Call once the chance is under"
 
 fn open_phone(today: QuarterDay) -> BrowserTab {
   tab = open_blank_tab()
   tab.add_touch_screen()
   tab.resize(390, 800)
-  tab.store(:local, "quarter", json.encode(Diary { today }))
+  save_from_elsewhere(tab, Diary { today })
   tab.visit("/")
   tab
 }
@@ -47,7 +43,8 @@ fn swipe(tab: BrowserTab, target: Str, across: F64, steps: [(F64, F64)]) {
 
 // What each slider says, and then where each one's thumb is.
 fn settings(tab: BrowserTab) -> List<Text> {
-  tab.texts(css(".reading strong")) + [tab.value(price), tab.value(units), tab.value(patience)]
+  tab.texts(css(".reading strong"))
+    + [tab.value(price_slider), tab.value(units_slider), tab.value(patience_slider)]
 }
 
 const opening: List<Text> = ["0.3%", "0.0%", "50%", "3", "0", "50"]
@@ -55,7 +52,7 @@ const opening: List<Text> = ["0.3%", "0.0%", "50%", "3", "0", "50"]
 test "a swipe up from a slider scrolls the page, and changes nothing" {
   set_time_limit(120s)
   tab = open_phone(apr_12)
-  swipe(tab, each(patience, price, units), 0.93, [(0.0, -200.0)])
+  swipe(tab, each(patience_slider, price_slider, units_slider), 0.93, [(0.0, -200.0)])
   expect settings(tab) == opening and figures(tab)[1] == 31
   expect saved_notes(tab).is_empty() and not tab.is_visible("Apply")
 }
@@ -63,11 +60,11 @@ test "a swipe up from a slider scrolls the page, and changes nothing" {
 test "dragging the patience sideways sets it, and a reload shows that" {
   set_time_limit(120s)
   tab = open_phone(apr_12)
-  slide(tab, patience, 0.475, [(175.0, 0.0)])
+  slide(tab, patience_slider, 0.475, [(175.0, 0.0)])
   tab.finger_up()
   expect settings(tab)[2] == "100%"
   tab.reload()
-  expect settings(tab)[2] == "100%" and tab.value(patience) == "100"
+  expect settings(tab)[2] == "100%" and tab.value(patience_slider) == "100"
 }
 
 // Ways to scroll: straight, aslant, after a wobble to the side, and curving off to the side.
@@ -82,16 +79,16 @@ const scrolls: List<List<(F64, F64)>> = [
 test "no swipe that scrolls changes a setting, a draft, the save or the clock, wherever it starts" {
   set_time_limit(300s)
   target = each(
-    patience,
-    price,
-    units,
+    patience_slider,
+    price_slider,
+    units_slider,
     "Apply",
     "Statement calls",
     css(".name", text: "Tacoma"),
     "Hold 4229",
   )
   tab = open_phone(0)
-  tab.type(units, "20")
+  tab.type(units_slider, "20")
   tab.type("Speed", "Slow")
   tab.click("Run")
   before = (settings(tab), tab.stored(:local, "last_stop"))
@@ -111,7 +108,8 @@ type Use = tap | drag | mouse | keys
 
 test "after a swipe, each slider is still set by a tap, a drag, the mouse and the keys" {
   set_time_limit(180s)
-  (at, slider, top) = each((0, price, "5.0%"), (1, units, "5.0%"), (2, patience, "100%"))
+  (at, slider, top) =
+    each((0, price_slider, "5.0%"), (1, units_slider, "5.0%"), (2, patience_slider, "100%"))
   tab = open_phone(0)
   tab.click("Run")
   swipe(tab, slider, 0.7, [(0.0, -100.0)])
@@ -133,14 +131,14 @@ test "after a swipe, each slider is still set by a tap, a drag, the mouse and th
   }
 
   expect settings(tab)[at] == top and settings(tab)[at + 3] == tab.attribute(slider, "max")
-  expect tab.is_visible(if slider == patience { "Pause" } else { "Run" })
+  expect tab.is_visible(if slider == patience_slider { "Pause" } else { "Run" })
 }
 
 test "the clock pauses and the preview follows while a finger is still dragging a tolerance" {
   set_time_limit(120s)
   tab = open_phone(apr_12)
   tab.click("Run")
-  slide(tab, price, 0.08, [(310.0, 0.0)])
+  slide(tab, price_slider, 0.08, [(310.0, 0.0)])
   wait(10s)
   expect tab.texts(css(".today strong, .preview strong"))
     == ["Mon, Apr 12", "Would clear 28 holds now"]
@@ -149,7 +147,7 @@ test "the clock pauses and the preview follows while a finger is still dragging 
 test "a touch that's interrupted leaves the slider as it was" {
   set_time_limit(120s)
   tab = open_phone(0)
-  slide(tab, patience, 0.9, [])
+  slide(tab, patience_slider, 0.9, [])
   tab.cancel_touch()
   expect settings(tab) == opening and saved_notes(tab).is_empty()
 }

@@ -1,7 +1,7 @@
 // What happens to a save that can't be read.
 import test_tabs { css, open_tab }
-import ./reading { open_saved }
-import ./session { Step, take_step }
+import ./playing { Step, open_saved, price_slider, take_step }
+import ./reading { date }
 
 with test_tabs
 
@@ -10,11 +10,11 @@ const cut_short = `{"seed": 6, "today": 4`
 
 test "an unreadable save is announced until the first step, and its text is kept" {
   tab = open_saved(cut_short)
-  expect tab.texts(css(".today strong")) == ["Mon, Mar 1"] and tab.has_text(css("main"), notice)
+  expect date(tab) == "Mon, Mar 1" and tab.has_text(css("main"), notice)
   tab.click("Next day")
   expect not tab.has_text(css("main"), notice)
   tab.reload()
-  expect tab.texts(css(".today strong")) == ["Tue, Mar 2"] and not tab.has_text(css("main"), notice)
+  expect date(tab) == "Tue, Mar 2" and not tab.has_text(css("main"), notice)
   expect tab.stored(:local, "quarter.unread") == cut_short
 }
 
@@ -34,7 +34,7 @@ test "whatever is wrong with a save, she's told, and reading on doesn't lose its
 
   tab = open_saved(damaged)
   for label in ["Hold 4229", "Close"] { tab.click(label) }
-  tab.type("Price above the order", "20")
+  tab.type(price_slider, "20")
   expect tab.has_text(css("main"), notice)
   tab.reload()
   expect tab.has_text(css("main"), notice) and tab.stored(:local, "quarter") == damaged
@@ -62,7 +62,7 @@ test "a step ends the notice even if it can't be saved" {
   tab = open_saved(cut_short)
   tab.set_storage_full(true)
   tab.click("Next day")
-  expect tab.texts(css(".today strong")) == ["Tue, Mar 2"] and not tab.has_text(css("main"), notice)
+  expect date(tab) == "Tue, Mar 2" and not tab.has_text(css("main"), notice)
   tab.set_storage_full(false)
   tab.click("Next day")
   expect tab.stored(:local, "quarter.unread") == cut_short
@@ -71,10 +71,10 @@ test "a step ends the notice even if it can't be saved" {
 test "a tab that still has her quarter when the save is damaged doesn't call it a new one" {
   tab = open_saved(`{"seed": 6, "today": 4}`)
   tab.store(:local, "quarter", cut_short, is_heard: each(true, false))
-  expect tab.texts(css(".today strong")) == ["Fri, Mar 5"] and not tab.has_text(css("main"), notice)
+  expect date(tab) == "Fri, Mar 5" and not tab.has_text(css("main"), notice)
   tab.click("Next day")
   tab.reload()
-  expect tab.texts(css(".today strong")) == ["Mon, Mar 8"] and not tab.has_text(css("main"), notice)
+  expect date(tab) == "Mon, Mar 8" and not tab.has_text(css("main"), notice)
 }
 
 test "a step in one tab ends the notice in another" {
