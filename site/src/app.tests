@@ -1,5 +1,5 @@
 import test_tabs { css, open_tab, wait }
-import ./ui/playing { price_slider }
+import ./ui/playing { price_slider, save_from_elsewhere }
 import ./ui/reading { date }
 
 with test_tabs
@@ -36,7 +36,7 @@ test "two tabs show one quarter, and only one of their clocks runs" {
 
 test "a tab that missed another's saves doesn't put the saved quarter back" {
   tab = open_tab("/")
-  tab.store(:local, "quarter", `{"seed": 2, "today": 20, "notes": []}`, is_heard: false)
+  save_from_elsewhere(tab, Diary { today: 20 }, is_heard: false)
   tab.click("Next day")
   tab.reload()
   expect date(tab) == "Mon, Mar 29"
@@ -47,7 +47,7 @@ test "a damaged save gives a fresh quarter" {
   tab.store(:local, "quarter", `{"seed": 2, "today": 900, "notes": []}`)
   tab.reload()
   expect date(tab) == "Mon, Mar 1"
-  tab.store(:local, "quarter", `{"seed": 2, "today": 9, "notes": []}`)
+  save_from_elsewhere(tab, Diary { today: 9 })
   expect date(tab) == "Fri, Mar 12"
 }
 

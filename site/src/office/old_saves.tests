@@ -1,7 +1,7 @@
-// Quarters that were saved before there were late fees or statement calls. The expected figures
-// were taken from the program as it was then.
+// Quarters that earlier releases saved. They're typed by hand, so that a change to a save's names
+// shows. The expected figures were taken from the program as it was then.
 import json
-import ./diary { Diary }
+import ./diary { Diary, Note }
 import ./holds
 import ./office { Office }
 import ./payouts
@@ -48,6 +48,7 @@ fn mix_settlements(edit digest: Int, seen: Office) {
   }
 }
 
+// These are from before there were late fees or statement calls.
 test "an old save has the same verdicts, calls, settlements, discounts and overpayments" {
   (seed, notes, expected) = each(
     (2, "[]", (54429140, 1020662, 30028)),
@@ -78,4 +79,12 @@ test "a save with statement calls has the same verdicts, settlements and costs" 
   mix_settlements(edit digest, played.office)
   costs = played.costs()
   expect (digest, costs.missed, costs.overpaid(), costs.late_fees) == expected
+}
+
+test "a save with accepted prices is read as it was written, and so is one with no notes" {
+  text =
+    `{"seed": 2, "today": 64, "notes": [{"day": 30, "decision": {"accept_prices": "dunmore"}}]}`
+  expect json.decode<Diary>(text)
+    == Diary { seed: 2, today: 64, notes: [Note { day: 30, decision: :accept_prices(:dunmore) }] }
+  expect json.decode<Diary>(`{"seed": 6, "today": 4}`) == Diary { seed: 6, today: 4 }
 }

@@ -1,7 +1,6 @@
 // The "Accept prices" button, its question, and what the page shows afterward.
-import json
 import test_tabs { BrowserTab, css, open_tab, role, wait }
-import ../office/diary { Diary, Note, QuarterDay }
+import ../office/diary { Diary, Note }
 import ../office/samples { apr_12 }
 import ../world/cast { Supplier }
 import ./playing { open_quarter, open_suppliers, price_slider, units_slider }
@@ -129,8 +128,8 @@ test "a yes pays nothing if another tab changed the quarter while the question w
 
 test "the quarter costs less for it, and no price can be accepted once it's over" {
   set_time_limit(120s)
-  note = `{"day": 30, "decision": {"accept_prices": "dunmore"}}`
-  tab = open_quarter(json.decode<Diary>(`{"seed": 2, "today": 64, "notes": [` + note + "]}"))
+  accept = Note { day: apr_12, decision: :accept_prices(:dunmore) }
+  tab = open_quarter(Diary { today: 64, notes: [accept] })
   expect not offered(tab).is_empty()
   tab.click("Next day")
   expect tab.texts(css(".result h2, .result p")) == [

@@ -14,9 +14,8 @@ test "news comes in its own week and no sooner" {
 }
 
 test "the clock stops at the end, and the same quarter can be tried again" {
-  tab = open_tab("/")
-  opening = figures(tab)
-  tab.store(:local, "quarter", `{"seed": 2, "today": 63, "notes": []}`)
+  opening = figures(open_tab("/", browser: "other"))
+  tab = open_quarter(Diary { today: 63 })
   tab.click("Run")
   wait(1m)
   expect tab.is_disabled("Run") and tab.is_disabled("Next day")
@@ -30,8 +29,7 @@ test "the clock stops at the end, and the same quarter can be tried again" {
 }
 
 test "a finished quarter isn't erased by one press" {
-  tab = open_tab("/")
-  tab.store(:local, "quarter", `{"seed": 2, "today": 65, "notes": []}`)
+  tab = open_quarter(Diary { today: 65 })
   tab.click(each("Try it again", "New quarter"))
   tab.press("escape")
   expect tab.texts(css(".result h2")) == ["The quarter cost $21,690"]

@@ -2,6 +2,7 @@ import test_tabs { css, open_tab }
 import ../office/diary { Diary }
 import ../office/holds
 import ../office/samples { idle, sample, seasoned }
+import ./playing { open_quarter }
 import ./reading { numbers }
 
 test "the trail lists papers as they came" {
@@ -37,8 +38,7 @@ test "units that paid an earlier invoice aren't shown as matching a later one" w
 test "a copy isn't shown as matching the units that the real invoice is waiting for"
     with test_tabs {
   (number, supported) = each((4378, 0), (4375, 420))
-  tab = open_tab("/")
-  tab.store(:local, "quarter", `{"seed": 6, "today": 11, "notes": []}`)
+  tab = open_quarter(Diary { seed: 6, today: 11 })
   tab.click("Hold {number}")
   expect tab.texts(css(".support")) == [
     "{supported} of 420 have a received unit to match. Other invoices have paid for 840 (hatched).",

@@ -1,9 +1,10 @@
 import test_tabs { css, open_tab, wait }
-import ../office/diary { Diary }
+import ../office/diary { Diary, Note }
 import ../office/samples { apr_12 }
+import ../rules/tolerances { Tolerances }
 import ../rules/triage { Cause }
 import ../world/calendar
-import ./playing { open_hold, open_quarter, patience_slider }
+import ./playing { open_hold, open_quarter, patience_slider, save_from_elsewhere }
 import ./reading { date, figures, find_settled, is_told_nothing_was_done, saved_notes }
 
 with test_tabs
@@ -73,7 +74,7 @@ test "a payment isn't made in another quarter, whose start this tab has missed" 
   tab = open_tab("/")
   tab.click("Hold 4229")
   tab.click("Pay anyway")
-  tab.store(:local, "quarter", `{"seed": 6, "today": 0, "notes": []}`, is_heard: false)
+  save_from_elsewhere(tab, Diary { seed: 6 }, is_heard: false)
   tab.click("Pay in full")
   tab.reload()
   tab.click("Hold 4211")
@@ -93,10 +94,8 @@ test "Call first gets a waiting hold its call, unless it's pressed again" {
 }
 
 test "a saved quarter's loose tolerances leave a copy on hold, until it's paid anyway" {
-  tab = open_tab("/")
-  loosen = `{"day": 11, "decision": {"tolerate": {"price": 50, "quantity": 50}}}`
-  tab.store(:local, "quarter", `{"seed": 6, "today": 11, "notes": [` + loosen + "]}")
-  tab.reload()
+  loosen = Note { day: 11, decision: :tolerate(Tolerances { price: 50, quantity: 50 }) }
+  tab = open_quarter(Diary { seed: 6, today: 11, notes: [loosen] })
   expect tab.texts(css(".reading strong")) == ["5.0%", "5.0%", "50%"]
   expect tab.attribute("Hold 4378", "data-tip") == "INV-4378 · $7,308 · Billed twice"
   tab.click("Hold 4378")

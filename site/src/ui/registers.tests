@@ -1,4 +1,3 @@
-import json
 import test_tabs { BrowserTab, css, open_tab, role }
 import ../office/diary { Diary, Note }
 import ../office/holds
@@ -96,9 +95,7 @@ test "a hold that's to be called first is marked, and heads the list" {
 test "a likely hold is marked if its paper is expected after its discount's last day" {
   // That's rare, and this quarter has one on its second day.
   kept = Diary { seed: 3, today: 1, notes: [Note { day: 1, decision: :call_below(5) }] }
-  tab = open_tab("/")
-  tab.store(:local, "quarter", json.encode(kept))
-  tab.reload()
+  tab = open_quarter(kept)
   tab.click(role(:tab, "Likely to clear alone"))
   held = holds.all(kept.replay().office)
   marks = tab.texts(css("tbody tr > :nth-child(6)")).map(cell => cell.starts_with("Too late"))

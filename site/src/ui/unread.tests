@@ -1,6 +1,7 @@
 // What happens to a save that can't be read.
 import test_tabs { css, open_tab }
-import ./playing { Step, open_saved, price_slider, take_step }
+import ../office/diary { Diary }
+import ./playing { Step, open_quarter, open_saved, price_slider, take_step }
 import ./reading { date }
 
 with test_tabs
@@ -69,7 +70,7 @@ test "a step ends the notice even if it can't be saved" {
 }
 
 test "a tab that still has her quarter when the save is damaged doesn't call it a new one" {
-  tab = open_saved(`{"seed": 6, "today": 4}`)
+  tab = open_quarter(Diary { seed: 6, today: 4 })
   tab.store(:local, "quarter", cut_short, is_heard: each(true, false))
   expect date(tab) == "Fri, Mar 5" and not tab.has_text(css("main"), notice)
   tab.click("Next day")
