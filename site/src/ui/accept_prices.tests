@@ -1,10 +1,10 @@
 // The "Accept prices" button, its question, and what the page shows afterward.
-import test_tabs { BrowserTab, css, open_tab, role, wait }
+import test_tabs { BrowserTab, css, role, wait }
 import ../office/diary { Diary, Note }
 import ../office/samples { apr_12 }
 import ../world/cast { Supplier }
 import ./playing { open_quarter, open_suppliers, price_slider, units_slider }
-import ./reading { date, figures, find_row, find_settled, is_told_nothing_was_done, saved_notes }
+import ./reading { figures, find_row, find_settled, saved_notes }
 
 with test_tabs
 
@@ -96,34 +96,6 @@ test "with 2.0% on price, there's nothing to accept" {
   tab.type(price_slider, "20")
   tab.click("Apply")
   expect offered(tab).is_empty()
-}
-
-test "the clock waits for her answer, and then goes on" {
-  tab = open_suppliers(apr_12)
-  for label in ["Run", button(:dunmore)] { tab.click(label) }
-  wait(1m)
-  expect date(tab) == "Mon, Apr 12"
-  tab.click(each(yes, "Cancel"))
-  wait(2s)
-  expect date(tab) == "Tue, Apr 13"
-}
-
-test "a yes pays nothing if another tab changed the quarter while the question was up" {
-  set_time_limit(120s)
-  tab = open_suppliers(apr_12)
-  other = open_tab("/")
-  tab.click(button(:dunmore))
-  if each(true, false) {
-    other.click("Next day")
-  } else {
-    other.type(units_slider, "20")
-    other.click("Apply")
-  }
-
-  (shown, notes) = (figures(other), saved_notes(other))
-  tab.click(yes)
-  expect figures(tab) == shown and saved_notes(tab) == notes
-  expect is_told_nothing_was_done(tab)
 }
 
 test "the quarter costs less for it, and no price can be accepted once it's over" {

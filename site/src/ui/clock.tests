@@ -1,4 +1,5 @@
-// No day passes while she's reading, answering a question or weighing a change.
+// The clock: how it runs, and that no day passes in any tab while she's reading, answering a
+// question or weighing a change.
 import test_tabs { BrowserTab, css, open_tab, wait }
 import ../office/diary { Diary }
 import ../office/samples { apr_12 }
@@ -7,6 +8,40 @@ import ./reading { date, figures, numbers }
 import ./session { Pace }
 
 with test_tabs
+
+test "the clock runs at the chosen speed until it's paused" {
+  tab = open_tab("/")
+  tab.click("Run")
+  wait(3.1s)
+  expect date(tab) == "Wed, Mar 3"
+  tab.type("Speed", "Fast")
+  wait(1.6s)
+  tab.click("Pause")
+  wait(1m)
+  expect date(tab) == "Mon, Mar 8"
+}
+
+test "Next week goes to the next Monday" {
+  tab = open_tab("/")
+  tab.click("Next day")
+  tab.click("Next week")
+  expect date(tab) == "Mon, Mar 8" and tab.is_visible("Week 2 of 13")
+}
+
+test "the clock stops at the end, and the same quarter can be tried again" {
+  opening = figures(open_tab("/", browser: "other"))
+  tab = open_quarter(Diary { today: 63 })
+  tab.click("Run")
+  wait(1m)
+  expect tab.is_disabled("Run") and tab.is_disabled("Next day")
+  expect tab.is_disabled(price_slider)
+
+  // Each of the four figures is rounded to a dollar by itself.
+  expect (numbers(tab, ".result h2")[0] - figures(tab)[2..].sum()).abs() <= 1
+  tab.click("Try it again")
+  tab.click("Go back")
+  expect figures(tab) == opening and tab.is_enabled("Run")
+}
 
 test "moving a tolerance pauses the clock, so Apply pays what the preview said" {
   set_time_limit(120s)
@@ -37,15 +72,79 @@ test "the clock can be run again with a draft, until a slider next moves" {
   expect date(tab) == "Wed, Apr 14" and tab.value(price_slider) == "49"
 }
 
+test "the clock waits while an invoice is open" {
+  tab = open_tab("/")
+  tab.click("Run")
+  begin(tab, :sheet_by_mark)
+  wait(1m)
+  expect tab.texts(css(".verdict strong")) == ["Needs a call"]
+  tab.press("escape")
+  wait(2s)
+  expect date(tab) == "Tue, Mar 2"
+}
+
+test "the clock waits for her answer, and then goes on" {
+  tab = open_quarter(Diary { today: apr_12 })
+  tab.click("Run")
+  begin(tab, :accept_prices)
+  wait(1m)
+  expect date(tab) == "Mon, Apr 12"
+  tab.click(each("Accept and pay", "Cancel"))
+  wait(2s)
+  expect date(tab) == "Tue, Apr 13"
+}
+
 test "the clock waits at the question of starting over, and goes on after a no" {
   set_time_limit(120s)
   tab = open_quarter(Diary { today: apr_12 })
-  for label in ["Run", "Start over", "With the same invoices"] { tab.click(label) }
+  tab.click("Run")
+  begin(tab, :same_invoices)
   wait(10s)
   expect date(tab) == "Mon, Apr 12" and figures(tab)[2] == 2056
   tab.click("Cancel")
   wait(2s)
   expect date(tab) == "Tue, Apr 13"
+}
+
+test "whatever she stops to think about, nothing changes behind it" {
+  set_time_limit(120s)
+  thought = each(Thought.all)
+  pace = each(Pace.slow, Pace.fast)
+  tab = open_tab("/")
+  tab.type("Speed", pace.label)
+  tab.click("Run")
+  begin(tab, thought)
+  shown = tab.screen()
+  wait(10s)
+  expect tab.screen() == shown
+
+  // A draft pauses the clock, but a sheet or a question only makes it wait.
+  leave(tab)
+  wait(pace.day_length + 100ms)
+  expect date(tab)
+    == if thought is :price_draft | :units_draft { "Mon, Mar 1" } else { "Tue, Mar 2" }
+}
+
+test "her own clock waits and goes on when the browser can't save" {
+  tab = open_tab("/")
+  tab.set_storage_full(true)
+  tab.click("Run")
+  begin(tab, :pay_anyway)
+  wait(10s)
+  leave(tab)
+  wait(2s)
+  expect date(tab) == "Tue, Mar 2"
+}
+
+test "two tabs show one quarter, and only one of their clocks runs" {
+  first = open_tab("/")
+  second = open_tab("/")
+  first.click("Run")
+  wait(500ms)
+  second.click("Run")
+  wait(4.2s)
+  expect date(first) == "Thu, Mar 4" and second.is_visible("Run")
+  expect first.texts(css("main")) == second.texts(css("main"))
 }
 
 // Runs the clock in one tab from Apr 9, and returns that tab and a second one on Apr 12.
@@ -76,25 +175,6 @@ test "a sheet stops another tab's clock, and so stays open" {
   open_hold(tab, 4579)
   wait(10s)
   expect date(tab) == "Mon, Apr 12" and tab.has_text(css("dialog h2"), "INV-4579")
-}
-
-test "whatever she stops to think about, nothing changes behind it" {
-  set_time_limit(120s)
-  thought = each(Thought.all)
-  pace = each(Pace.slow, Pace.fast)
-  tab = open_tab("/")
-  tab.type("Speed", pace.label)
-  tab.click("Run")
-  begin(tab, thought)
-  shown = tab.screen()
-  wait(10s)
-  expect tab.screen() == shown
-
-  // A draft pauses the clock, but a sheet or a question only makes it wait.
-  leave(tab)
-  wait(pace.day_length + 100ms)
-  expect date(tab)
-    == if thought is :price_draft | :units_draft { "Mon, Mar 1" } else { "Tue, Mar 2" }
 }
 
 // The other tab's clock is running, or will be once she closes what it's waiting for.
@@ -157,15 +237,4 @@ test "stopping one tab's clock leaves its sheet open, and saves no quarter" {
   expect tab.stored(:local, "quarter") is none
   other.click("Pay in full")
   expect other.texts(css(".verdict strong")) == ["Paid anyway"]
-}
-
-test "her own clock waits and goes on when the browser can't save" {
-  tab = open_tab("/")
-  tab.set_storage_full(true)
-  tab.click("Run")
-  begin(tab, :pay_anyway)
-  wait(10s)
-  leave(tab)
-  wait(2s)
-  expect date(tab) == "Tue, Mar 2"
 }

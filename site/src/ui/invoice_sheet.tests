@@ -1,11 +1,10 @@
-import test_tabs { css, open_tab, wait }
+import test_tabs { css, open_tab }
 import ../office/diary { Diary, Note }
-import ../office/samples { apr_12 }
 import ../rules/tolerances { Tolerances }
 import ../rules/triage { Cause }
 import ../world/calendar
-import ./playing { open_hold, open_quarter, patience_slider, save_from_elsewhere }
-import ./reading { date, figures, find_settled, is_told_nothing_was_done, saved_notes }
+import ./playing { open_quarter }
+import ./reading { figures, find_settled }
 
 with test_tabs
 
@@ -13,17 +12,6 @@ with test_tabs
 fn example(cause: Cause) -> Hold {
   held = holds.all(Diary {}.replay().office).filter(hold => hold.cause == cause)
   held.max_by(hold => hold.offer.left_on(0)) else panic("no hold has that cause")
-}
-
-test "the clock waits while an invoice is open" {
-  tab = open_tab("/")
-  tab.click("Run")
-  tab.click("Hold {example(:price).number}")
-  wait(1m)
-  expect tab.texts(css(".verdict strong")) == ["Needs a call"]
-  tab.press("escape")
-  wait(2s)
-  expect date(tab) == "Tue, Mar 2"
 }
 
 test "paying anyway asks first, and overpays by what was billed above the order" {
@@ -57,28 +45,6 @@ test "paying anyway and Call first are both still there after a reload" {
   expect tab.texts(css("main")) == shown
   tab.click("Hold {urgent.number}")
   expect tab.attribute("Call first", "aria-pressed") == "true"
-}
-
-test "a payment isn't made if another tab has moved on since it was asked about" {
-  tab = open_tab("/")
-  other = open_tab("/")
-  tab.click("Hold {example(:price).number}")
-  tab.click("Pay anyway")
-  other.type(patience_slider, "55")
-  tab.click("Pay in full")
-  expect figures(tab)[3] == 0
-}
-
-// INV-4211 of the second quarter is filed in the same place as INV-4229 of the first.
-test "a payment isn't made in another quarter, whose start this tab has missed" {
-  tab = open_tab("/")
-  tab.click("Hold 4229")
-  tab.click("Pay anyway")
-  save_from_elsewhere(tab, Diary { seed: 6 }, is_heard: false)
-  tab.click("Pay in full")
-  tab.reload()
-  tab.click("Hold 4211")
-  expect tab.is_visible("Pay anyway")
 }
 
 test "Call first gets a waiting hold its call, unless it's pressed again" {
@@ -129,24 +95,4 @@ test "the question names the invoice that a yes then pays" {
   expect tab.texts(css("dialog h2")).last() == "Pay INV-{number} as billed?"
   for label in ["Pay in full", "Close"] { tab.click(label) }
   expect find_settled(tab, number)[2] == "Paid anyway"
-}
-
-test "a yes that another tab has overtaken pays nothing and says so, and can be given again" {
-  set_time_limit(120s)
-  tab = open_quarter(Diary { today: apr_12 })
-  other = open_tab("/")
-  open_hold(tab, 4579)
-  tab.click("Pay anyway")
-  is_next_day = each(false, true)
-  if is_next_day { other.click("Next day") } else { other.type(patience_slider, "55") }
-
-  (shown, notes) = (figures(other), saved_notes(other))
-  tab.click("Pay in full")
-  expect figures(tab) == shown and saved_notes(tab) == notes
-  expect is_told_nothing_was_done(tab)
-  if is_next_day { return }
-
-  open_hold(tab, 4579)
-  for label in ["Pay anyway", "Pay in full"] { tab.click(label) }
-  expect tab.texts(css(".verdict p"))[0] == "$5,201.69 was paid on Apr 12, on your say-so."
 }

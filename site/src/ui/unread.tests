@@ -1,7 +1,7 @@
 // What happens to a save that can't be read.
 import test_tabs { css, open_tab }
 import ../office/diary { Diary }
-import ./playing { Step, open_quarter, open_saved, price_slider, take_step }
+import ./playing { Step, open_quarter, open_saved, price_slider, save_from_elsewhere, take_step }
 import ./reading { date }
 
 with test_tabs
@@ -17,6 +17,15 @@ test "an unreadable save is announced until the first step, and its text is kept
   tab.reload()
   expect date(tab) == "Tue, Mar 2" and not tab.has_text(css("main"), notice)
   expect tab.stored(:local, "quarter.unread") == cut_short
+}
+
+test "a damaged save gives a fresh quarter" {
+  tab = open_tab("/")
+  tab.store(:local, "quarter", `{"seed": 2, "today": 900, "notes": []}`)
+  tab.reload()
+  expect date(tab) == "Mon, Mar 1"
+  save_from_elsewhere(tab, Diary { today: 9 })
+  expect date(tab) == "Fri, Mar 12"
 }
 
 test "a new visitor isn't told that a save was lost" {
