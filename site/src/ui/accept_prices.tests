@@ -91,6 +91,19 @@ test "the question and the buttons go by the tolerances in force" {
   expect question(tab)[1].starts_with("This settles 8 invoices for the $39,087.54 billed")
 }
 
+test "accepting every supplier's prices overpays as 2.0% on price does, but leaves more to call" {
+  set_time_limit(120s)
+  tab = open_suppliers(apr_12)
+  suppliers: List<Supplier> = [:brightline, :corvus, :dunmore, :eastgate, :ferris]
+  for at, count in [3, 7, 7, 1, 7] {
+    tab.click(button(suppliers[at]))
+    expect question(tab)[1].starts_with("This settles {count} invoice")
+    tab.click(yes)
+  }
+
+  expect figures(tab)[..2] == [78, 31] and figures(tab)[3] == 1173
+}
+
 test "with 2.0% on price, there's nothing to accept" {
   tab = open_suppliers(apr_12)
   tab.type(price_slider, "20")

@@ -1,9 +1,10 @@
 import test_tabs { css, open_tab }
 import ../office/diary { Diary, Note }
+import ../office/samples { apr_12 }
 import ../rules/tolerances { Tolerances }
 import ../rules/triage { Cause }
 import ../world/calendar
-import ./playing { open_quarter }
+import ./playing { open_hold, open_quarter }
 import ./reading { figures, find_settled }
 
 with test_tabs
@@ -59,6 +60,19 @@ test "Call first gets a waiting hold its call, unless it's pressed again" {
   expect tab.has_text(css(".calls"), "INV-{hold.number}") == (presses == 1)
 }
 
+test "a copy that's called about first is canceled, and its sheet says so" {
+  tab = open_quarter(Diary { today: apr_12 })
+  open_hold(tab, 4265)
+  expect tab.texts(css(".verdict p"))[0] == "An earlier invoice bills for the same delivery."
+  tab.click("Call first")
+  expect tab.is_visible("Amara will put it ahead of other calls.")
+  for label in ["Close", "Next day"] { tab.click(label) }
+  expect tab.texts(css(".amara .calls li"))
+    == ["INV-4265 duplicate canceled", "INV-4579 corrected by $36"]
+  tab.click(css(".calls .link", text: "INV-4265"))
+  expect tab.texts(css(".verdict p"))[0] == "A clerk had the supplier cancel it on Apr 12."
+}
+
 test "a saved quarter's loose tolerances leave a copy on hold, until it's paid anyway" {
   loosen = Note { day: 11, decision: :tolerate(Tolerances { price: 50, quantity: 50 }) }
   tab = open_quarter(Diary { seed: 6, today: 11, notes: [loosen] })
@@ -70,6 +84,20 @@ test "a saved quarter's loose tolerances leave a copy on hold, until it's paid a
   tab.click("Pay in full")
   expect tab.texts(css(".verdict strong")) == ["Paid anyway"]
   expect tab.texts(css(".verdict p"))[0] == "$7,308.00 was paid on Mar 16, on your say-so."
+}
+
+test "a hold's sheet says why it needs a call" {
+  (number, told): (Int, Text) = each(
+    (
+      4223,
+      "After 38 days, Laredo hasn't reported the Feb 17 delivery. None of its recent reports came this late unprompted.",
+    ),
+    (4290, "Savannah has reported a short delivery on this order, so too few units are left."),
+  )
+
+  tab = open_quarter(Diary { today: apr_12 })
+  open_hold(tab, number)
+  expect tab.texts(css(".verdict p"))[0] == told
 }
 
 test "a hold that waits for another delivery's receipt says which" {

@@ -1,6 +1,7 @@
-import test_tabs { css, open_tab }
+import test_tabs { css, open_tab, role }
 import ../office/diary { Diary }
-import ./playing { patience_slider, price_slider, units_slider }
+import ../office/samples { apr_12 }
+import ./playing { open_quarter, patience_slider, price_slider, units_slider }
 import ./reading { figures, numbers }
 
 with test_tabs
@@ -33,6 +34,25 @@ test "a draft isn't in force while days pass, and can be discarded" {
   expect tab.value(price_slider) == "3" and not tab.is_visible("Apply")
 }
 
+test "2.0% on price on Apr 12 clears the holds that its preview counts" {
+  tab = open_quarter(Diary { today: apr_12 })
+  tab.type(price_slider, "20")
+  expect tab.texts(css(".preview p")) == ["Would clear 25 holds now, 7 of them overdue"]
+  expect numbers(tab, ".preview b")[..2] == [2216, 990]
+  tab.click("Apply")
+  expect figures(tab)[..2] == [57, 52] and figures(tab)[3] == 1173
+}
+
+test "a draft's preview follows the days, and Apply pays what it says by then" {
+  tab = open_quarter(Diary { today: apr_12 })
+  tab.type(price_slider, "50")
+  for _ in 0..2 { tab.click("Next day") }
+  expect numbers(tab, ".preview strong") == [31] and numbers(tab, ".preview b")[1] == 1404
+  tab.click("Apply")
+  expect figures(tab)[3] == 1591
+  expect tab.texts(css(".comparison")) == ["$1,404 more than if you'd changed nothing."]
+}
+
 test "with no patience every hold needs a call, and that can be taken back" {
   tab = open_tab("/")
   before = figures(tab)
@@ -52,4 +72,13 @@ test "each of the preview's sums is beside its own words" {
     "Paid above order prices {dollars(released.overpriced)}",
     "Paid with no receipt {dollars(released.unsupported)}",
   ]
+}
+
+test "a patience of 100% adds every likely hold to the clerks' work" {
+  tab = open_quarter(Diary { today: apr_12 })
+  expect numbers(tab, ".desk .badge") == [46, 2, 9]
+  tab.type(patience_slider, "100")
+  expect numbers(tab, ".desk .badge") == [55, 7, 12]
+  tab.click(role(:tab, "Likely to clear alone"))
+  expect tab.has_text(role(:tabpanel), "There are no such holds today.")
 }

@@ -3,7 +3,7 @@ import test_tabs { css, open_tab }
 import ../office/diary { Diary, Note }
 import ../office/samples { apr_12 }
 import ./playing {
-  begin, open_hold, open_quarter, patience_slider, save_from_elsewhere, units_slider,
+  Thought, begin, open_hold, open_quarter, patience_slider, save_from_elsewhere, units_slider,
 }
 import ./reading { figures, is_told_nothing_was_done, saved_notes, saved_quarter }
 
@@ -94,6 +94,19 @@ test "a yes pays nothing if another tab changed the quarter while the question w
   tab.click("Accept and pay")
   expect figures(tab) == shown and saved_notes(tab) == notes
   expect is_told_nothing_was_done(tab)
+}
+
+test "a change that another tab takes back overtakes Pay anyway, but not Accept prices" {
+  (thought, yes, is_done) = each(
+    (Thought.pay_anyway, "Pay in full", false),
+    (Thought.accept_prices, "Accept and pay", true),
+  )
+  (tab, other) = (open_tab("/"), open_tab("/"))
+  begin(tab, thought)
+  for percent in ["55", "50"] { other.type(patience_slider, percent) }
+  tab.click(yes)
+  expect saved_notes(tab).size == if is_done { 3 } else { 2 }
+  expect is_told_nothing_was_done(tab) != is_done
 }
 
 test "whatever another tab does during a question, a yes is either carried out or answered" {
