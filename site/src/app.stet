@@ -15,6 +15,7 @@ import ./ui/figures { Figures }
 import ./ui/invoice_sheet { InvoiceSheet }
 import ./ui/registers { Registers }
 import ./ui/session
+import ./ui/sheet
 import ./ui/lanes { Lanes }
 import ./ui/masthead { Masthead }
 
@@ -75,7 +76,7 @@ view Page() {
     </div>
     <Registers/>
   </main>
-  if session.opened is some(place) { <InvoiceSheet place={place}/> }
+  if sheet.opened is some(place) { <InvoiceSheet place={place}/> }
   <dialog.ConfirmDialog/>
   <toasts.ToastList/>
   <tooltips.Tooltips/>

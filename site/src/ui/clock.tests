@@ -5,7 +5,6 @@ import ../office/diary { Diary }
 import ../office/samples { apr_12 }
 import ./playing { Thought, begin, leave, open_hold, open_quarter, price_slider }
 import ./reading { date, figures, numbers }
-import ./session { Pace }
 
 with test_tabs
 
@@ -109,9 +108,9 @@ test "the clock waits at the question of starting over, and goes on after a no" 
 test "whatever she stops to think about, nothing changes behind it" {
   set_time_limit(120s)
   thought = each(Thought.all)
-  pace = each(Pace.slow, Pace.fast)
+  speed = each(Pace.slow, Pace.fast)
   tab = open_tab("/")
-  tab.type("Speed", pace.label)
+  tab.type("Speed", speed.label)
   tab.click("Run")
   begin(tab, thought)
   shown = tab.screen()
@@ -120,7 +119,7 @@ test "whatever she stops to think about, nothing changes behind it" {
 
   // A draft pauses the clock, but a sheet or a question only makes it wait.
   leave(tab)
-  wait(pace.day_length + 100ms)
+  wait(speed.day_length + 100ms)
   expect date(tab)
     == if thought is :price_draft | :units_draft { "Mon, Mar 1" } else { "Tue, Mar 2" }
 }

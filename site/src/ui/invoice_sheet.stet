@@ -7,10 +7,11 @@ import ../rules/ledger { Place }
 import ./evidence { Evidence }
 import ./explain
 import ./session
+import ./sheet
 import ./words
 
 pub view InvoiceLink(place: Place) {
-  <button class="link" on.click={session.open_invoice(place)}>
+  <button class="link" on.click={sheet.open(place)}>
     "INV-{session.office.books.entry(place).invoice.number}"
   </button>
 }
@@ -19,12 +20,7 @@ pub view InvoiceSheet(place: Place) {
   live entry = session.office.books.entry(place)
   live deal = session.office.deals[place.order]
 
-  <dialog.Sheet
-    side={:right}
-    class="invoice"
-    aria-label="Invoice"
-    on.close={session.close_invoice()}
-  >
+  <dialog.Sheet side={:right} class="invoice" aria-label="Invoice" on.close={sheet.close()}>
     <div class="sheet">
       <header>
         <hgroup>
@@ -33,7 +29,7 @@ pub view InvoiceSheet(place: Place) {
             "{@deal.supplier.label} · {words.order_number(place.order)} · {@deal.warehouse.label}"
           </p>
         </hgroup>
-        <button class="ghost icon" aria-label="Close" on.click={session.close_invoice()}>
+        <button class="ghost icon" aria-label="Close" on.click={sheet.close()}>
           <Icon name={icons.x}/>
         </button>
       </header>
@@ -103,7 +99,7 @@ action pay_anyway(hold: Hold) {
   if not await session.ask(question, detail, "Pay in full") { return }
 
   // Another tab may have moved the quarter on while the question was up, which closes the sheet.
-  if session.opened == hold.place {
+  if sheet.opened == hold.place {
     session.decide(:pay_anyway(hold.place))
   } else {
     session.say_overtaken()

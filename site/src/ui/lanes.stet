@@ -3,6 +3,7 @@ import ../office/holds { Hold }
 import ../rules/lag { Lag }
 import ../world/cast { Site }
 import ./session
+import ./sheet
 import ./words
 
 // The last column also takes every longer wait.
@@ -90,7 +91,7 @@ view Marks(held: [Hold], room: Size) {
       tabindex="-1"
       aria-label="Hold {hold.number}"
       data-tip="INV-{hold.number} · {words.dollars(hold.amount)} · {hold.cause.label}"
-      on.click={session.open_invoice(hold.place)}
+      on.click={sheet.open(hold.place)}
     ></button>
   }
   if held.size > room { <small class="more">"+{held.size - room}"</small> }

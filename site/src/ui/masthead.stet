@@ -2,7 +2,8 @@
 import icons { Icon }
 import widgets/menus
 import ../world/calendar
-import ./session { Pace }
+import ./clock { Pace }
+import ./session
 
 pub view Masthead() {
   <header>
@@ -40,15 +41,15 @@ view ClockButtons() {
       key={session.is_over}
       class="primary"
       disabled={session.is_over}
-      on.click={session.toggle_running()}
+      on.click={clock.toggle_running()}
     >
-      if session.is_running {
+      if clock.is_running {
         <Icon name={icons.pause}/> "Pause"
       } else {
         <Icon name={icons.play}/> "Run"
       }
     </button>
-    <select aria-label="Speed" value={session.pace} on.change={session.set_pace(value)}>
+    <select aria-label="Speed" value={clock.pace} on.change={clock.set_pace(value)}>
       for pace in Pace.all { <option value={pace.name}>{pace.label}</option> }
     </select>
     <button key={session.is_over} disabled={session.is_over} on.click={session.advance(1)}>

@@ -2,6 +2,7 @@
 import widgets/toasts
 import ../office/preview
 import ../rules/tolerances { Permille, Tolerances }
+import ./clock
 import ./session
 import ./slider { Slider }
 import ./words { dollars, percent }
@@ -63,7 +64,7 @@ view ToleranceForm(in_force: Tolerances) {
 view Tolerance(label: Str, edit share: Permille) {
   fn move(to: Permille) {
     @share = to
-    session.pause_every_tab()
+    clock.pause_every_tab()
   }
 
   <Slider
