@@ -13,6 +13,7 @@ import ./ui/cost_chart { CostChart }
 import ./ui/desks { Desks }
 import ./ui/figures { Figures }
 import ./ui/invoice_sheet { InvoiceSheet }
+import ./ui/questions
 import ./ui/registers { Registers }
 import ./ui/session
 import ./ui/sheet
@@ -59,7 +60,7 @@ claim before session.start_over(_) {
 }
 
 // Every question is put by the one function that makes the clock wait.
-claim never uses dialog.confirm except [session.ask]
+claim never uses dialog.confirm except [questions.ask]
 
 view Page() {
   <Masthead/>

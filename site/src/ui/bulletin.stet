@@ -4,7 +4,7 @@ import ../world/calendar
 import ../world/cast { Clerk }
 import ../world/habits { Change }
 import ./cost_chart
-import ./masthead
+import ./questions
 import ./session
 import ./words { dollars }
 
@@ -49,7 +49,7 @@ view Result() {
     </p>
   </div>
   <div class="row">
-    <button on.click={masthead.ask_to_start_over(false)}>"Try it again"</button>
-    <button on.click={masthead.ask_to_start_over(true)}>"New quarter"</button>
+    <button on.click={questions.ask_to_start_over(false)}>"Try it again"</button>
+    <button on.click={questions.ask_to_start_over(true)}>"New quarter"</button>
   </div>
 }

@@ -1,6 +1,7 @@
 // The clock that moves the quarter on, and the signal by which one tab stops the others' clocks.
 import page
 import storage
+import ./questions
 import ./session
 import ./sheet
 
@@ -15,7 +16,7 @@ pub var pace = Pace.normal
 
 // A running clock waits for a sheet or a question, and then goes on.
 task keep_time {
-  run while @is_running and sheet.opened is none and not session.is_asking
+  run while @is_running and sheet.opened is none and not questions.is_asking
   restart on @pace
 
   loop {

@@ -6,6 +6,7 @@ import ../office/payouts
 import ../rules/ledger { Place }
 import ./evidence { Evidence }
 import ./explain
+import ./questions
 import ./session
 import ./sheet
 import ./words
@@ -84,24 +85,11 @@ view Choices(hold: Hold) {
     >
       <Icon name={icons.phone}/>"Call first"
     </button>
-    <button on.click={pay_anyway(hold)}><Icon name={icons.banknote}/>"Pay anyway"</button>
+    <button on.click={questions.ask_to_pay_anyway(hold)}>
+      <Icon name={icons.banknote}/>"Pay anyway"
+    </button>
     if @is_urgent {
       <small>"{session.office.clerk_for(hold.site).label} will put it ahead of other calls."</small>
     }
   </div>
-}
-
-action pay_anyway(hold: Hold) {
-  skip if running
-
-  question = "Pay INV-{hold.number} as billed?"
-  detail = "It doesn't match. Anything that wasn't agreed or delivered is an overpayment."
-  if not await session.ask(question, detail, "Pay in full") { return }
-
-  // Another tab may have moved the quarter on while the question was up, which closes the sheet.
-  if sheet.opened == hold.place {
-    session.decide(:pay_anyway(hold.place))
-  } else {
-    session.say_overtaken()
-  }
 }

@@ -3,6 +3,7 @@ import icons { Icon }
 import widgets/menus
 import ../world/calendar
 import ./clock { Pace }
+import ./questions
 import ./session
 
 pub view Masthead() {
@@ -69,16 +70,11 @@ view ClockButtons() {
 view StartOver() {
   <menus.Menu class="ghost icon start-over" aria-label="Start over" data-tip="Start over">
     view label() { <Icon name={icons.rotate_ccw}/> }
-    <menus.MenuItem on.click={ask_to_start_over(false)}>"With the same invoices"</menus.MenuItem>
-    <menus.MenuItem on.click={ask_to_start_over(true)}>"With new invoices"</menus.MenuItem>
+    <menus.MenuItem on.click={questions.ask_to_start_over(false)}>
+      "With the same invoices"
+    </menus.MenuItem>
+    <menus.MenuItem on.click={questions.ask_to_start_over(true)}>
+      "With new invoices"
+    </menus.MenuItem>
   </menus.Menu>
-}
-
-pub action ask_to_start_over(with_new_mail: Bool) {
-  skip if running
-
-  detail = "Your decisions and results so far will be lost."
-  if await session.ask("Go back to week 1?", detail, "Go back", is_destructive: true) {
-    session.start_over(with_new_mail)
-  }
 }

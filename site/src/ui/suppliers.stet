@@ -5,8 +5,9 @@ import extra/data_table { Row, TableRow, column }
 import ../office/backlog
 import ../office/prices
 import ../world/cast { Supplier }
+import ./questions
 import ./session
-import ./words { dollars, exact_dollars }
+import ./words { dollars }
 
 data Account {
   supplier: Text,
@@ -75,29 +76,11 @@ view AcceptPrices(supplier: Supplier) {
       class="small"
       aria-label="Accept prices from {supplier.label}"
       disabled={not @is_offered}
-      on.click={ask_to_accept(supplier)}
+      on.click={questions.ask_to_accept_prices(supplier)}
     >
       "Accept prices"
     </button>
   </div>
-}
-
-action ask_to_accept(supplier: Supplier) {
-  skip if running
-
-  asked_about = copy session.office
-  sums = prices.preview(asked_about, supplier)
-  detail = "This settles {sums.count.with_noun("invoice", "invoices")} for the "
-    + "{exact_dollars(sums.billed)} billed, of which {exact_dollars(sums.overpriced)} is above "
-    + "order prices. It earns {exact_dollars(sums.discounts)} of discounts, and any late fees are added."
-  if not await session.ask("Accept {supplier.label}'s prices?", detail, "Accept and pay") { return }
-
-  // If another tab has moved the quarter on, her yes was to figures that no longer hold.
-  if session.office == asked_about {
-    session.decide(:accept_prices(supplier))
-  } else {
-    session.say_overtaken()
-  }
 }
 
 fn account_of(supplier: Supplier?) -> Account {
