@@ -4,7 +4,6 @@ import widgets/tooltips
 import ./office/calls
 import ./office/diary { Diary }
 import ./office/preview
-import ./office/prices
 import ./office/quarter { Quarter }
 import ./rules/ledger { Ledger }
 import ./ui/bulletin { Bulletin }
@@ -37,7 +36,7 @@ claim before Quarter.decide(_, decision) {
 claim before Quarter.decide(lived, decision) {
   if decision is :accept_prices(supplier) {
     Quarter.new returned _
-      or any prices.preview(shown, named) returned _ { shown == lived.office and named == supplier }
+      or any preview.of_prices(shown, named) returned _ { shown == lived.office and named == supplier }
   }
 }
 
@@ -47,10 +46,10 @@ claim never uses Quarter.decide except [session.decide, Diary.replay]
 // decision to change the tolerances, even for a moment, apart from on the preview's own copy of the
 // books.
 claim never uses Ledger.rule except [calls.make_todays, Quarter.decide]
-claim never uses Ledger.set_tolerances except [preview.release, Quarter.decide]
+claim never uses Ledger.set_tolerances except [preview.of_tolerances, Quarter.decide]
 
 // The same goes for accepting prices.
-claim never uses Ledger.accept_prices except [prices.preview, Quarter.decide]
+claim never uses Ledger.accept_prices except [preview.of_prices, Quarter.decide]
 
 // Nothing erases her quarter until she has said yes to a question that tells her so.
 claim before session.start_over(_) {

@@ -11,7 +11,7 @@ import ./costs
 import ./holds
 import ./payouts
 import ./preview
-import ./prices { Acceptance }
+import ./prices
 import ./samples { asked }
 
 type Slider = Int where 0 <= it <= 50
@@ -96,7 +96,7 @@ fn audit_calls(morning: Office, next_morning: Office) {
 }
 
 fn audit_preview(before: Office, after: Office) {
-  shown = preview.release(before, after.books.tolerances)
+  shown = preview.of_tolerances(before, after.books.tolerances)
   expect shown.count == before.books.holds().size - after.books.holds().size
   expect shown.overdue == overdue(before) - overdue(after)
   expect shown.overpriced == costs.to_date(after).overpriced - costs.to_date(before).overpriced
@@ -114,13 +114,11 @@ fn audit_acceptance(before: Office, after: Office, supplier: Supplier) {
   })
 
   made = paid.filter_map(hold => payouts.payout_on(after, hold.place))
-  expect prices.preview(before, supplier) == Acceptance {
-    count: made.size,
-    billed: made.sum(payout => payout.settled),
-    overpriced: costs.to_date(after).overpriced - costs.to_date(before).overpriced,
-    discounts: made.sum(payout => payout.earned),
-  }
-
+  shown = preview.of_prices(before, supplier)
+  expect shown.count == made.size
+  expect shown.billed == made.sum(payout => payout.settled)
+  expect shown.overpriced == costs.to_date(after).overpriced - costs.to_date(before).overpriced
+  expect shown.discounts == made.sum(payout => payout.earned)
   expect prices.can_accept(before, supplier) == (paid.size > 0)
   expect not prices.can_accept(after, supplier)
 }

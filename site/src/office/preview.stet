@@ -1,34 +1,49 @@
-// What a change of tolerances would do to today's holds. Paying can't be undone, so the team leader
-// sees this first.
+// What a decision would pay. Paying can't be undone, so the team leader sees this first. Each is
+// tried on a copy of the office, since one hold may take the units that another would need.
+import ../rules/fees
 import ../rules/tolerances { Tolerances }
+import ../world/cast { Supplier }
 import ./costs
 import ./holds
 import ./office { Office }
+import ./prices
 
-// The sums are in cents. `unsupported` is for units with no receipt, at their orders' prices.
+// The holds that would be paid. The sums are in cents, and `unsupported` is for units with no
+// receipt, at their orders' prices.
 pub data Release {
   count: Int = 0,
   overdue: Int = 0,
+  billed: Int = 0,
   discounts: Int = 0,
   overpriced: Int = 0,
   unsupported: Int = 0,
 }
 
-pub fn release(take trial: Office, limits: Tolerances) -> Release {
-  held = holds.all(trial)
+pub fn of_tolerances(office: Office, limits: Tolerances) -> Release {
+  var trial = office
   trial.books.set_tolerances(limits, trial.today)
+  add_up(office, trial)
+}
 
+pub fn of_prices(office: Office, supplier: Supplier) -> Release {
+  var trial = office
+  prices.accept(edit trial, supplier)
+  add_up(office, trial)
+}
+
+// Adds up the office's holds that the trial has settled.
+fn add_up(office: Office, trial: Office) -> Release {
   var released = Release {}
-  for hold in held {
-    place = hold.place
+  for place in office.books.holds() {
     settled = trial.books.entry(place).settlement else continue
+    order = office.books.orders[place.order]
     released.count += 1
-    if hold.is_overdue { released.overdue += 1 }
-    released.discounts += holds.offer_on(trial, place).left_on(trial.today)
+    if fees.is_overdue(order, place.entry, office.today) { released.overdue += 1 }
+    released.billed += office.books.entry(place).invoice.amount()
+    released.discounts += holds.offer_on(office, place).left_on(office.today)
     released.overpriced += costs.paid_above_order(trial, place)
     for item, paid in settled.payments {
-      agreed = trial.books.orders[place.order].lines[item].price
-      released.unsupported += (paid.line.units - paid.supported) * agreed
+      released.unsupported += (paid.line.units - paid.supported) * order.lines[item].price
     }
   }
 

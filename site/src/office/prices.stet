@@ -1,14 +1,9 @@
-// Accepting one supplier's prices, and what that would pay.
+// Accepting one supplier's prices.
 import ../rules/order { only_settled }
 import ../rules/papers { Authority }
 import ../rules/tolerances { Tolerances }
 import ../world/cast { Supplier }
-import ./costs
-import ./holds
 import ./office { Office }
-
-// The sums are in cents.
-pub data Acceptance { count: Int, billed: Int, overpriced: Int, discounts: Int }
 
 // Only this supplier's holds were paid, today, and none is left that 2.0% on price would pass.
 pub spec fn are_accepted(supplier: Supplier, was: Office, now: Office) -> Bool {
@@ -47,18 +42,5 @@ pub fn can_accept(office: Office, supplier: Supplier) -> Bool {
 
   any id, order in office.books.orders {
     office.deals[id].supplier == supplier and order.has_prices_to_accept(office.books.tolerances)
-  }
-}
-
-// It's tried on a copy, since one hold may take the units that another would need.
-pub fn preview(take trial: Office, supplier: Supplier) -> Acceptance {
-  held = trial.books.holds()
-  accept(edit trial, supplier)
-  paid = held.filter(place => not trial.books.is_held(place))
-  Acceptance {
-    count: paid.size,
-    billed: paid.sum(place => trial.books.entry(place).invoice.amount()),
-    overpriced: paid.sum(place => costs.paid_above_order(trial, place)),
-    discounts: paid.sum(place => holds.offer_on(trial, place).left_on(trial.today)),
   }
 }

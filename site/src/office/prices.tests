@@ -1,9 +1,9 @@
-import ../rules/papers { Invoice }
 import ../world/calendar
-import ../world/deals { Deal }
 import ./diary { Diary }
 import ./payouts { Payout }
-import ./samples { apr_12, billed_twice, idle, place_of, sample }
+import ./preview { Release }
+import ./samples { apr_12, place_of }
+import ./holds
 
 const apr_2 = 24
 
@@ -18,38 +18,10 @@ fn accepted(seen: Office) -> List<Int> {
   places.map(place => seen.books.entry(place).invoice.number)
 }
 
-test "a preview adds up just that supplier's holds that are only a little too dear" {
-  (days, discounts) = each((8, 2040), (9, 0))
-  var opened = Office(
-    [
-      sample(0, price: 1020),
-      sample(0, price: 1021),
-      sample(0, price: 1010, delivered: 99),
-      sample(none, price: 1010),
-      Deal { ..sample(0, price: 1010), supplier: :corvus },
-    ],
-    0,
-  )
-
-  idle(edit opened, days)
-  expect preview(opened, :alder)
-    == Acceptance { count: 1, billed: 102_000, overpriced: 2000, discounts }
-  accept(edit opened, :alder)
-  expect opened.books.holds().map(place => place.order) == [1, 2, 3, 4]
-}
-
-test "a preview counts just one of two holds that want the same units, and no copy" {
-  dear = billed_twice().invoices[1]
-  invoices = [-2, -1, -1].map(delivered_on => Invoice { ..dear, delivered_on })
-  opened = Office([Deal { ..billed_twice(), invoices, deliveries: sample(0).deliveries }], 0)
-  expect preview(opened, :alder)
-    == Acceptance { count: 1, billed: 101_000, overpriced: 1000, discounts: 2020 }
-}
-
 test "Dunmore's prices on Apr 12 are paid with their discounts and late fees" {
   var lived = Diary { today: apr_12 }.replay()
-  expect preview(lived.office, :dunmore)
-    == Acceptance { count: 7, billed: 3_387_234, overpriced: 25_254, discounts: 5989 }
+  expect preview.of_prices(lived.office, :dunmore)
+    == Release { count: 7, overdue: 3, billed: 3_387_234, overpriced: 25_254, discounts: 5989 }
   lived.decide(:accept_prices(:dunmore))
   seen = lived.office
   expect accepted(seen) == [4259, 4264, 4453, 4550, 4573, 4596, 4689]
@@ -62,7 +34,7 @@ test "Dunmore's prices on Apr 12 are paid with their discounts and late fees" {
 test "the tolerance on units applies to an accepted price" {
   var lived = Diary { today: apr_12 }.replay()
   lived.decide(:tolerate(Tolerances { price: 3, quantity: 20 }))
-  shown = preview(lived.office, :dunmore)
+  shown = preview.of_prices(lived.office, :dunmore)
   expect shown.count == 8 and shown.billed == 3_908_754
   lived.decide(:accept_prices(:dunmore))
   expect accepted(lived.office) == [4259, 4264, 4400, 4453, 4550, 4573, 4596, 4689]

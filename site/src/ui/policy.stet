@@ -78,7 +78,7 @@ view Tolerance(label: Str, edit share: Permille) {
 }
 
 view Preview(limits: Tolerances) {
-  live released = preview.release(session.office, limits)
+  live released = preview.of_tolerances(session.office, limits)
 
   <p>
     <strong>"Would clear {@released.count.with_noun("hold", "holds")} now"</strong>

@@ -63,7 +63,7 @@ test "with no patience every hold needs a call, and that can be taken back" {
 }
 
 test "each of the preview's sums is beside its own words" {
-  released = preview.release(Diary {}.replay().office, Tolerances { price: 20, quantity: 30 })
+  released = preview.of_tolerances(Diary {}.replay().office, Tolerances { price: 20, quantity: 30 })
   tab = open_tab("/")
   tab.type(price_slider, "20")
   tab.type(units_slider, "30")

@@ -1,7 +1,7 @@
 // The yes-or-no questions that come before whatever can't be undone.
 import widgets/dialog
 import ../office/holds { Hold }
-import ../office/prices
+import ../office/preview
 import ../world/cast { Supplier }
 import ./clock
 import ./session
@@ -33,7 +33,7 @@ pub action ask_to_accept_prices(supplier: Supplier) {
   skip if running
 
   asked_about = copy session.office
-  sums = prices.preview(asked_about, supplier)
+  sums = preview.of_prices(asked_about, supplier)
   detail = "This settles {sums.count.with_noun("invoice", "invoices")} for the "
     + "{exact_dollars(sums.billed)} billed, of which {exact_dollars(sums.overpriced)} is above "
     + "order prices. It earns {exact_dollars(sums.discounts)} of discounts, and any late fees are added."
