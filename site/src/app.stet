@@ -35,8 +35,9 @@ claim before Quarter.decide(_, decision) {
 // Prices are accepted only from the supplier, and on the books, that a question's sums were for.
 claim before Quarter.decide(lived, decision) {
   if decision is :accept_prices(supplier) {
-    Quarter.new returned _
-      or any preview.of_prices(shown, named) returned _ { shown == lived.office and named == supplier }
+    Quarter.new returned _ or any preview.of_prices(shown, named) returned _ {
+      shown == lived.office and named == supplier
+    }
   }
 }
 

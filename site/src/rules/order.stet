@@ -1,6 +1,9 @@
-// The three-way match of one order with its receipts and its invoices.
+// The three-way match of one order with its receipts and its invoices. The type's claims say what
+// always holds, in terms that order_specs.stet defines. How an invoice is matched comes next.
 import ./papers { Authority, Day, Entry, Invoice, Payment, Receipt, Ruling, Settlement }
 import ./tolerances { Line, Tolerances, Units }
+
+part order_specs
 
 // Invoices and receipts can quote an order before Purchasing has put it on file. Until then,
 // there's nothing to match them against.
@@ -10,17 +13,22 @@ pub type Order {
   pub readonly receipts: List<Receipt> = [],
   pub readonly entries: List<Entry> = [],
 }
+  // Papers. Each kind has just one way in.
+  claim every method { @lines == old @lines }
+  claim every method except [put_on_file] { @filed_on == old @filed_on }
+  claim every method except [receive] { @receipts == old @receipts }
   claim every entry in @entries { entry.invoice.lines.size == @lines.size }
-  // A received unit supports only one invoiced unit.
-  claim every item in 0..@lines.size {
-    @entries.sum(entry => entry.supported_units(item))
-      <= @receipts.sum(receipt => receipt.units_of(item))
-  }
   // No delivery has two receipts, or one that was filed before it came.
   claim every at, receipt in @receipts {
     every earlier in 0..at { @receipts[earlier].delivered_on != receipt.delivered_on }
   }
   claim every receipt in @receipts { receipt.delivered_on <= receipt.reported_on }
+
+  // Matching. A received unit supports only one invoiced unit.
+  claim every item in 0..@lines.size {
+    @entries.sum(entry => entry.supported_units(item))
+      <= @receipts.sum(receipt => receipt.units_of(item))
+  }
   // An invoice clears automatically only when every line is within the tolerances. Its price is
   // accepted only when no line is more than 2.0% too dear, and its units are within theirs.
   claim every entry in @entries { is_justified(entry, @lines) }
@@ -35,8 +43,9 @@ pub type Order {
       paid <= @lines[item].units and paid <= @receipts.sum(receipt => receipt.units_of(item))
     }
   }
-  // An invoice that's billed twice never clears automatically or has its price accepted, and unless
-  // it's paid anyway, no unit is paid for on it.
+
+  // Copies. One never clears automatically or has its price accepted, and unless it's paid anyway,
+  // no unit is paid for on it.
   claim every at, entry in @entries {
     if is_copy(@entries, at) { is_unpaid_or_paid_anyway(entry) }
   }
@@ -49,178 +58,20 @@ pub type Order {
   claim every at, entry in @entries {
     if entry.settlement is some(settled) { settled.is_for_copy == is_copy(@entries, at) }
   }
-  // Paying anyway pays just what was billed, and a cancellation pays nothing. A correction pays
-  // only for received units, at the lower of the billed price and the order's.
+
+  // What's paid. Paying anyway pays just what was billed, and a cancellation pays nothing. A
+  // correction pays only for received units, at the lower of the billed price and the order's.
   claim every entry in @entries { follows_its_ruling(entry, @lines) }
   // The harm: however it's settled, no line is paid more than the supplier asked for.
   claim every entry in @entries { is_within_its_bill(entry) }
-  // Each kind of paper has just one way in.
-  claim every method { @lines == old @lines }
-  claim every method except [put_on_file] { @filed_on == old @filed_on }
-  claim every method except [receive] { @receipts == old @receipts }
-
-// An invoice that was filed earlier, held or settled, bills for the same delivery. This is worded
-// apart from `is_duplicate`, so as to check it.
-pub spec fn is_copy(entries: [Entry], at: Int) -> Bool {
-  any earlier in 0..at {
-    entries[earlier].invoice.delivered_on == entries[at].invoice.delivered_on
-  }
-}
-
-spec fn is_unpaid_or_paid_anyway(entry: Entry) -> Bool {
-  settled = entry.settlement else return true
-  :person(ruling) = settled.authority else return false
-  ruling == :pay_as_billed or every paid in settled.payments { paid.line.units == 0 }
-}
-
-spec fn took_a_risk(entry: Entry) -> Bool {
-  settled = entry.settlement else return false
-  match settled.authority {
-    :automatic(limits) | :price_accepted(limits) => limits.quantity > 0
-    :person(ruling) => ruling == :pay_as_billed
-  }
-}
-
-// If the invoice cleared automatically or had its price accepted, it was paid as billed, and no
-// line was too dear or had too few received units behind it. This is worded apart from
-// `Tolerances.allows` and `Authority.limits`, so as to check them.
-spec fn is_justified(entry: Entry, ordered: [Line]) -> Bool {
-  settled = entry.settlement else return true
-  limits = match settled.authority {
-    :automatic(in_force) => in_force
-    :price_accepted(in_force) => Tolerances { ..in_force, price: 20 }
-    :person(_) => return true
-  }
-
-  settled.payments.size == ordered.size and every item, paid in settled.payments {
-    entry.invoice.lines.get(item) == paid.line
-      and paid.supported * 1000 >= paid.line.units * (1000 - limits.quantity)
-      and (paid.line.units == 0
-        or paid.line.price * 1000 <= ordered[item].price * (1000 + limits.price))
-  }
-}
-
-spec fn follows_its_ruling(entry: Entry, ordered: [Line]) -> Bool {
-  settled = entry.settlement else return true
-  :person(ruling) = settled.authority else return true
-  settled.payments.size == ordered.size and every item, paid in settled.payments {
-    entry.invoice.lines.get(item) is some(billed) and match ruling {
-      :pay_as_billed => paid.line == billed
-      :cancel => paid.line.units == 0
-      :pay_what_matches => paid.line.units == 0
-        or (paid.supported == paid.line.units
-          and paid.line.price == min(billed.price, ordered[item].price))
-    }
-  }
-}
-
-spec fn is_within_its_bill(entry: Entry) -> Bool {
-  settled = entry.settlement else return true
-  every item, paid in settled.payments {
-    entry.invoice.lines.get(item) is some(billed)
-      and paid.line.units <= billed.units
-      and paid.line.price <= billed.price
-  }
-}
-
-// Each entry is as it was, or was on hold and cleared on this day under these tolerances.
-pub spec fn only_cleared(before: [Entry], after: [Entry], limits: Tolerances, day: Day) -> Bool {
-  only_settled(before, after, Authority.automatic(limits), day)
-}
-
-// Each entry is as it was, or was on hold and was settled on this day on this authority.
-pub spec fn only_settled(before: [Entry], after: [Entry], authority: Authority, day: Day) -> Bool {
-  after.size == before.size and every at in 0..before.size {
-    after[at] == before[at]
-      or (before[at].is_held()
-        and after[at].invoice == before[at].invoice
-        and after[at].was_settled(authority, day))
-  }
-}
-
-// Just this entry may have changed, and if it was on hold, this ruling settled it on this day.
-pub spec fn only_ruled(
-  before: [Entry],
-  after: [Entry],
-  ruled: Int,
-  ruling: Ruling,
-  day: Day,
-) -> Bool {
-  after.size == before.size and every at in 0..before.size {
-    if at == ruled and before[at].is_held() {
-      after[at].invoice == before[at].invoice
-        and after[at].was_settled(Authority.person(ruling), day)
-    } else {
-      after[at] == before[at]
-    }
-  }
-}
-
-// The units that were ordered and received, and not yet paid for on a real invoice. This is worded
-// apart from `free`, so as to check it.
-spec fn Order.unpaid(self, item: Int) -> Int {
-  require 0 <= item < @lines.size
-
-  received = @receipts.sum(receipt => receipt.units_of(item))
-  used = @entries.sum(entry => entry.used_units(item))
-  max(0, min(@lines[item].units, received) - used)
-}
-
-// Every line is cheap enough, and enough of its units were ordered, received and not yet paid for.
-spec fn Order.should_clear(self, invoice: Invoice, limits: Tolerances) -> Bool {
-  @filed_on is not none and every item in 0..@lines.size {
-    billed = invoice.lines[item]
-    @unpaid(item) * 1000 >= billed.units * (1000 - limits.quantity)
-      and (billed.units == 0 or billed.price * 1000 <= @lines[item].price * (1000 + limits.price))
-  }
-}
-
-spec fn has_had_its_turn(was: Order, after: [Entry], at: Int, limits: Tolerances) -> Bool {
-  require 0 <= at < was.entries.size and after.size == was.entries.size
-
-  is_copy(was.entries, at)
-    or not (after[at].is_held() and was.should_clear(was.entries[at].invoice, limits))
-    or after[..at] != was.entries[..at]
-}
-
-// No invoice is on hold that these tolerances would pass, unless it's billed twice.
-pub spec fn Order.is_checked(self, limits: Tolerances) -> Bool {
-  every at, entry in @entries {
-    is_copy(@entries, at) or not (entry.is_held() and @should_clear(entry.invoice, limits))
-  }
-}
 
 pub fn Order.new(take lines: List<Line>) -> Order { Order { lines } }
 
-pub fn Order.received(self, item: Int) -> Int { @receipts.sum(receipt => receipt.units_of(item)) }
+// Matching
 
-pub fn Order.paid(self, item: Int) -> Int { @entries.sum(entry => entry.paid_units(item)) }
-
-pub fn Order.used(self, item: Int) -> Int { @entries.sum(entry => entry.used_units(item)) }
-
-// The units that were ordered and received, and aren't yet used up. Units that were paid ahead of
-// their receipt take it when it comes, so it can't support another invoice too.
-pub fn Order.free(self, item: Int) -> Units {
-  max(0, min(@lines[item].units, @received(item)) - @used(item))
-}
-
-// A delivery is known by its day, since an order has at most one a day.
-pub fn Order.has_receipt(self, delivered_on: Day) -> Bool {
-  claim result == any receipt in @receipts { receipt.delivered_on == delivered_on }
-
-  @receipts.any(receipt => receipt.delivered_on == delivered_on)
-}
-
-pub fn Order.is_duplicate(self, at: Int) -> Bool {
-  claim result == is_copy(@entries, at)
-
-  delivered_on = @entries[at].invoice.delivered_on
-  @entries[..at].any(earlier => earlier.invoice.delivered_on == delivered_on)
-}
-
-// How many of a held line's units have a received unit to match. Nothing on a copy does.
-pub fn Order.support(self, at: Int, item: Int) -> Units {
-  if @is_duplicate(at) { 0 } else { min(@entries[at].invoice.lines[item].units, @free(item)) }
+// The invoice is on hold, and would clear under these tolerances.
+fn Order.is_ready(self, at: Int, limits: Tolerances) -> Bool {
+  @entries[at].is_held() and not @is_duplicate(at) and @matches(@entries[at].invoice, limits)
 }
 
 pub fn Order.matches(self, invoice: Invoice, limits: Tolerances) -> Bool {
@@ -232,6 +83,40 @@ pub fn Order.matches(self, invoice: Invoice, limits: Tolerances) -> Bool {
     limits.allows(invoice.lines[item], @lines[item].price, @free(item))
   }
 }
+
+// A copy bills for the same delivery as an earlier invoice. It never matches.
+pub fn Order.is_duplicate(self, at: Int) -> Bool {
+  claim result == is_copy(@entries, at)
+
+  delivered_on = @entries[at].invoice.delivered_on
+  @entries[..at].any(earlier => earlier.invoice.delivered_on == delivered_on)
+}
+
+// The units that were ordered and received, and aren't yet used up. Units that were paid ahead of
+// their receipt take it when it comes, so it can't support another invoice too.
+pub fn Order.free(self, item: Int) -> Units {
+  max(0, min(@lines[item].units, @received(item)) - @used(item))
+}
+
+// How many of a held line's units have a received unit to match. Nothing on a copy does.
+pub fn Order.support(self, at: Int, item: Int) -> Units {
+  if @is_duplicate(at) { 0 } else { min(@entries[at].invoice.lines[item].units, @free(item)) }
+}
+
+pub fn Order.received(self, item: Int) -> Int { @receipts.sum(receipt => receipt.units_of(item)) }
+
+pub fn Order.used(self, item: Int) -> Int { @entries.sum(entry => entry.used_units(item)) }
+
+pub fn Order.paid(self, item: Int) -> Int { @entries.sum(entry => entry.paid_units(item)) }
+
+// A delivery is known by its day, since an order has at most one a day.
+pub fn Order.has_receipt(self, delivered_on: Day) -> Bool {
+  claim result == any receipt in @receipts { receipt.delivered_on == delivered_on }
+
+  @receipts.any(receipt => receipt.delivered_on == delivered_on)
+}
+
+// Filing papers, and checking the holds again
 
 pub fn Order.put_on_file(edit self, limits: Tolerances, day: Day) {
   claim @filed_on == some((old @filed_on) else day)
@@ -272,31 +157,7 @@ pub fn Order.check_holds(edit self, limits: Tolerances, day: Day) {
   @settle_matches(limits, :automatic(limits), day)
 }
 
-// Pays the holds that would clear under the tolerances in force, if the one on price were 2.0%.
-pub fn Order.accept_prices(edit self, in_force: Tolerances, day: Day) {
-  spec widened = Tolerances { ..in_force, price: 20 }
-  claim @is_checked(widened)
-  claim only_settled(old @entries, @entries, Authority.price_accepted(in_force), day)
-  claim every at in 0..@entries.size { has_had_its_turn(old self, @entries, at, widened) }
-  claim if (old self).is_checked(in_force) { @is_checked(in_force) }
-
-  // The harm: it pays nothing that would have stayed on hold at any price.
-  claim every at, was in old @entries {
-    @entries[at] == was or (old self).should_clear(was.invoice, widened)
-  }
-
-  @settle_matches(in_force.accepting_prices(), :price_accepted(in_force), day)
-}
-
-pub fn Order.has_prices_to_accept(self, in_force: Tolerances) -> Bool {
-  claim result == not @is_checked(Tolerances { ..in_force, price: 20 })
-
-  any at in 0..@entries.size { @is_ready(at, in_force.accepting_prices()) }
-}
-
-fn Order.is_ready(self, at: Int, limits: Tolerances) -> Bool {
-  @entries[at].is_held() and not @is_duplicate(at) and @matches(@entries[at].invoice, limits)
-}
+// Settling
 
 // Settles the holds that match, oldest first. Once through is enough, since settling one only ever
 // leaves fewer units for the others.
@@ -324,28 +185,6 @@ fn Order.settle_matches(edit self, limits: Tolerances, authority: Authority, day
 
     if @is_ready(at, limits) { @settle(at, authority, day) }
   }
-}
-
-// Settles a hold on a person's word. An invoice that's already settled is left as it is.
-pub fn Order.rule(edit self, at: Int, ruling: Ruling, day: Day) {
-  require 0 <= at < @entries.size
-  claim if not old @entries[at].is_held() { identical(self, old self) }
-  claim only_ruled(old @entries, @entries, at, ruling, day)
-
-  // The harm: whatever becomes of a copy, the real invoices have as many units left to match.
-  claim if is_copy(@entries, at) {
-    every item in 0..@lines.size { @unpaid(item) == (old self).unpaid(item) }
-  }
-
-  // A supplier isn't paid short. Unless the invoice is canceled or is a copy, each billed unit is
-  // matched and paid for if there's a received one left for it.
-  claim if old @entries[at].is_held() and ruling != :cancel and not is_copy(@entries, at) {
-    every item, billed in @entries[at].invoice.lines {
-      @entries[at].supported_units(item) == min(billed.units, (old self).unpaid(item))
-    }
-  }
-
-  if @entries[at].is_held() { @settle(at, :person(ruling), day) }
 }
 
 fn Order.settle(edit self, at: Int, authority: Authority, day: Day) {
@@ -378,4 +217,50 @@ fn Order.payment(self, at: Int, item: Int, authority: Authority) -> Payment {
     }
     :person(:cancel) => Payment { line: Line { ..billed, units: 0 }, supported: 0 }
   }
+}
+
+// A person's decisions
+
+// Pays the holds that would clear under the tolerances in force, if the one on price were 2.0%.
+pub fn Order.accept_prices(edit self, in_force: Tolerances, day: Day) {
+  spec widened = Tolerances { ..in_force, price: 20 }
+  claim @is_checked(widened)
+  claim only_settled(old @entries, @entries, Authority.price_accepted(in_force), day)
+  claim every at in 0..@entries.size { has_had_its_turn(old self, @entries, at, widened) }
+  claim if (old self).is_checked(in_force) { @is_checked(in_force) }
+
+  // The harm: it pays nothing that would have stayed on hold at any price.
+  claim every at, was in old @entries {
+    @entries[at] == was or (old self).should_clear(was.invoice, widened)
+  }
+
+  @settle_matches(in_force.accepting_prices(), :price_accepted(in_force), day)
+}
+
+pub fn Order.has_prices_to_accept(self, in_force: Tolerances) -> Bool {
+  claim result == not @is_checked(Tolerances { ..in_force, price: 20 })
+
+  any at in 0..@entries.size { @is_ready(at, in_force.accepting_prices()) }
+}
+
+// Settles a hold on a person's word. An invoice that's already settled is left as it is.
+pub fn Order.rule(edit self, at: Int, ruling: Ruling, day: Day) {
+  require 0 <= at < @entries.size
+  claim if not old @entries[at].is_held() { identical(self, old self) }
+  claim only_ruled(old @entries, @entries, at, ruling, day)
+
+  // The harm: whatever becomes of a copy, the real invoices have as many units left to match.
+  claim if is_copy(@entries, at) {
+    every item in 0..@lines.size { @unpaid(item) == (old self).unpaid(item) }
+  }
+
+  // A supplier isn't paid short. Unless the invoice is canceled or is a copy, each billed unit is
+  // matched and paid for if there's a received one left for it.
+  claim if old @entries[at].is_held() and ruling != :cancel and not is_copy(@entries, at) {
+    every item, billed in @entries[at].invoice.lines {
+      @entries[at].supported_units(item) == min(billed.units, (old self).unpaid(item))
+    }
+  }
+
+  if @entries[at].is_held() { @settle(at, :person(ruling), day) }
 }
