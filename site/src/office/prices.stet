@@ -1,7 +1,6 @@
 // Accepting one supplier's prices.
-import ../rules/order { only_settled }
+import ../rules/order { only_settled, two_percent_on_price }
 import ../rules/papers { Authority }
-import ../rules/tolerances { Tolerances }
 import ../world/cast { Supplier }
 import ./office { Office }
 
@@ -20,7 +19,7 @@ spec fn is_dealt_with(id: Int, supplier: Supplier, was: Office, now: Office) -> 
   in_force = was.books.tolerances
   if was.deals.get(id)?.supplier == supplier {
     only_settled(before.entries, after.entries, Authority.price_accepted(in_force), was.today)
-      and after.is_checked(Tolerances { ..in_force, price: 20 })
+      and after.is_checked(two_percent_on_price(in_force))
   } else {
     after == before
   }
@@ -35,7 +34,7 @@ pub fn accept(edit office: Office, supplier: Supplier) {
 }
 
 pub fn can_accept(office: Office, supplier: Supplier) -> Bool {
-  spec widened = Tolerances { ..office.books.tolerances, price: 20 }
+  spec widened = two_percent_on_price(office.books.tolerances)
   claim result == any id, order in office.books.orders {
     office.deals.get(id)?.supplier == supplier and not order.is_checked(widened)
   }

@@ -1,3 +1,4 @@
+import ../rules/tolerances { Tolerances }
 import ../world/calendar
 import ./diary { Diary }
 import ./payouts { Payout }

@@ -1,5 +1,5 @@
 // All the orders, and the tolerances in force. Nothing outside this file can change either.
-import ./order { Order, only_cleared, only_ruled, only_settled }
+import ./order { Order, only_cleared, only_ruled, only_settled, two_percent_on_price }
 import ./papers { Authority, Day, Entry, Invoice, Receipt, Ruling }
 import ./tolerances { Line, Tolerances }
 
@@ -102,7 +102,7 @@ pub fn Ledger.accept_prices(edit self, id: Int, day: Day) {
     Authority.price_accepted(@tolerances),
     day,
   )
-  claim @orders[id].is_checked(Tolerances { ..@tolerances, price: 20 })
+  claim @orders[id].is_checked(two_percent_on_price(@tolerances))
   claim every other in 0..@orders.size { other == id or @orders[other] == (old @orders)[other] }
 
   @orders[id].accept_prices(@tolerances, day)

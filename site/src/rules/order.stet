@@ -223,7 +223,7 @@ fn Order.payment(self, at: Int, item: Int, authority: Authority) -> Payment {
 
 // Pays the holds that would clear under the tolerances in force, if the one on price were 2.0%.
 pub fn Order.accept_prices(edit self, in_force: Tolerances, day: Day) {
-  spec widened = Tolerances { ..in_force, price: 20 }
+  spec widened = two_percent_on_price(in_force)
   claim @is_checked(widened)
   claim only_settled(old @entries, @entries, Authority.price_accepted(in_force), day)
   claim every at in 0..@entries.size { has_had_its_turn(old self, @entries, at, widened) }
@@ -238,7 +238,7 @@ pub fn Order.accept_prices(edit self, in_force: Tolerances, day: Day) {
 }
 
 pub fn Order.has_prices_to_accept(self, in_force: Tolerances) -> Bool {
-  claim result == not @is_checked(Tolerances { ..in_force, price: 20 })
+  claim result == not @is_checked(two_percent_on_price(in_force))
 
   any at in 0..@entries.size { @is_ready(at, in_force.accepting_prices()) }
 }

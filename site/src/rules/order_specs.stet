@@ -39,6 +39,12 @@ spec fn has_had_its_turn(was: Order, after: [Entry], at: Int, limits: Tolerances
     or after[..at] != was.entries[..at]
 }
 
+// What "Accept prices" has to go by. This is worded apart from `Tolerances.accepting_prices`, so as
+// to check it.
+pub spec fn two_percent_on_price(in_force: Tolerances) -> Tolerances {
+  Tolerances { ..in_force, price: 20 }
+}
+
 // If the invoice cleared automatically or had its price accepted, it was paid as billed, and no
 // line was too dear or had too few received units behind it. This is worded apart from
 // `Tolerances.allows` and `Authority.limits`, so as to check them.
@@ -46,7 +52,7 @@ spec fn is_justified(entry: Entry, ordered: [Line]) -> Bool {
   settled = entry.settlement else return true
   limits = match settled.authority {
     :automatic(in_force) => in_force
-    :price_accepted(in_force) => Tolerances { ..in_force, price: 20 }
+    :price_accepted(in_force) => two_percent_on_price(in_force)
     :person(_) => return true
   }
 
