@@ -1,9 +1,9 @@
-// Which holds the clerks chase, and what comes of a call.
-import ../rules/ledger { Ledger, Place }
-import ../rules/order { is_copy }
-import ../world/cast { Clerk, Supplier }
+// Which calls the clerks make each day, and in what order.
+import ../rules/ledger { Ledger }
+import ../world/cast { Clerk }
 import ./holds { Hold }
-import ./office { Call, Finding, Inquiry, Office, Topic }
+import ./inquiries { inquire, investigate }
+import ./office { Call, Office }
 import ./routine { is_routine }
 import ./statements
 
@@ -102,143 +102,20 @@ fn take_turn(edit office: Office, clerk: Clerk) {
     next = queue(office, held).first_where(hold => office.clerk_for(hold.site) == clerk)
 
     // The statement has the first call that no urgent hold needs, or else none that day.
-    is_urgent = next is some(hold) and office.urgent.has(hold.place)
-    is_for_statement = owes_statement and not is_urgent
-    if is_for_statement { owes_statement = false }
-
-    topic = if is_for_statement and statements.supplier_to_call(office, held) is some(supplier) {
-      Topic.statement(supplier, go_through_statement(edit office, supplier))
-    } else {
-      hold = next else break
-      Topic.hold(inquire(edit office, hold))
+    if owes_statement and not is_urgent(office, next) {
+      owes_statement = false
+      if statements.make_call(edit office, held) is some(topic) {
+        office.calls.push(Call { day: office.today, clerk, topic })
+        continue
+      }
     }
 
-    office.calls.push(Call { day: office.today, clerk, topic })
+    hold = next else break
+    inquiry = inquire(edit office, hold)
+    office.calls.push(Call { day: office.today, clerk, topic: :hold(inquiry) })
   }
 }
 
-// The holds are assessed again after each inquiry, since it may clear others, or leave its own.
-fn go_through_statement(edit office: Office, supplier: Supplier) -> List<Inquiry> {
-  claim is_routine(old office, office) and office.calls == old office.calls
-
-  // Each hold is as it's assessed at that moment.
-  claim before investigate(asking, hold) {
-    asking.books.is_held(hold.place) and hold == holds.assess(asking, hold.place)
-  }
-
-  // It takes only this supplier's overdue holds that need a call, and its copies.
-  claim before investigate(asking, hold) {
-    asking.deals[hold.place.order].supplier == supplier
-      and hold.needs_call
-      and (hold.is_overdue or hold.cause == :duplicate)
-  }
-
-  claim every place: Place {
-    if office.books.is_held(place) and office.deals[place.order].supplier == supplier {
-      not is_copy(office.books.orders[place.order].entries, place.entry)
-    }
-  }
-
-  var inquiries = List<Inquiry>()
-  for _ in 0..statements.holds_a_call {
-    hold = statements.next_hold(office, holds.all(office), supplier) else break
-    inquiries.push(inquire(edit office, hold))
-  }
-
-  while statements.next_copy(office, holds.all(office), supplier) is some(hold) {
-    inquiries.push(inquire(edit office, hold))
-  }
-
-  inquiries
-}
-
-fn inquire(edit office: Office, hold: Hold) -> Inquiry {
-  proved require office.books.is_held(hold.place)
-  proved require (hold.cause == :duplicate)
-    == is_copy(office.books.orders[hold.place.order].entries, hold.place.entry)
-  claim is_routine(old office, office) and office.calls == old office.calls
-
-  finding = investigate(edit office, hold)
-  office.urgent.retain(place => place != hold.place)
-  Inquiry { place: hold.place, finding }
-}
-
-fn investigate(edit office: Office, hold: Hold) -> Finding {
-  proved require office.books.is_held(hold.place)
-  proved require (hold.cause == :duplicate)
-    == is_copy(office.books.orders[hold.place.order].entries, hold.place.entry)
-  claim is_routine(old office, office)
-
-  // A call cancels a copy, and no other invoice.
-  claim before Ledger.rule(_, place, ruling) {
-    place == hold.place and (ruling == :cancel) == (hold.cause == :duplicate)
-  }
-
-  claim if hold.cause == :duplicate {
-    office.books.entry(hold.place).was_settled(:person(:cancel), office.today)
-  }
-
-  // No call is wasted. It gets the order on file if that's missing, and otherwise it ends the hold.
-  claim if hold.cause == :no_order {
-    office.books.orders[hold.place.order].filed_on is not none
-  } else {
-    not office.books.is_held(hold.place)
-  }
-
-  // The harm: no supplier is paid short for goods that were delivered, but not yet reported.
-  claim before Ledger.rule(books, place, ruling) {
-    ruling != :pay_what_matches or has_every_receipt(Office { ..old office, books }, place.order)
-  }
-
-  id = hold.place.order
-  match hold.cause {
-    :duplicate => {
-      office.books.rule(hold.place, :cancel, office.today)
-      :canceled
-    }
-    :no_order => {
-      office.file_order(id)
-      if office.deals[id].filed_on is none { :found_lost } else { :hurried }
-    }
-    else => {
-      fetched = fetch_receipts(edit office, id)
-      if office.books.is_held(hold.place) { correct(edit office, hold.place) } else { fetched }
-    }
-  }
-}
-
-spec fn has_every_receipt(office: Office, id: Int) -> Bool {
-  0 <= id < min(office.deals.size, office.books.orders.size)
-    and every delivery in office.deals[id].deliveries {
-      delivery.day > office.today or office.books.orders[id].has_receipt(delivery.day)
-    }
-}
-
-// The warehouse reports everything that has been delivered on this order so far.
-fn fetch_receipts(edit office: Office, id: Int) -> Finding {
-  proved require 0 <= id < office.books.orders.size
-  claim is_routine(old office, office)
-  claim has_every_receipt(office, id)
-
-  var finding = Finding.hurried
-  for part, delivery in copy office.deals[id].deliveries {
-    // Each delivery so far has its receipt, unless it's still to be made.
-    invariant every done in office.deals[id].deliveries[..part] {
-      done.day > office.today or office.books.orders[id].has_receipt(done.day)
-    }
-
-    if delivery.day > office.today or office.has_receipt(id, delivery) { continue }
-    if delivery.reported_on is none { finding = :found_lost }
-    office.file_receipt(id, part)
-  }
-
-  finding
-}
-
-// With every receipt in, what's still wrong is the supplier's mistake.
-fn correct(edit office: Office, place: Place) -> Finding {
-  office.books.rule(place, :pay_what_matches, office.today)
-  entry = office.books.entry(place)
-  settled = entry.settlement else panic("a ruling always settles a hold")
-  :corrected(entry.invoice.amount() - settled.amount())
+fn is_urgent(office: Office, next: Hold?) -> Bool {
+  next is some(hold) and office.urgent.has(hold.place)
 }

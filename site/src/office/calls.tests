@@ -1,4 +1,6 @@
+import ../rules/ledger { Place }
 import ../world/deals { Deal }
+import ./office { Finding }
 import ./samples { asked, idle, sample, seasoned }
 
 fn findings(take all: List<Deal>, after_days: Int) -> List<Finding> {

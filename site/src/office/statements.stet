@@ -1,13 +1,58 @@
-// Whom a statement call goes to, and which of their holds it takes.
+// A statement call: whom it goes to, and which of their holds it takes. calls.stet says when.
+import ../rules/ledger { Place }
+import ../rules/order { is_copy }
 import ../world/cast { Supplier }
 import ./holds { Hold }
-import ./office { Office }
+import ./inquiries { inquire, investigate }
+import ./office { Inquiry, Office, Topic }
+import ./routine { is_routine }
 
 // That's besides the copies that it cancels.
-pub const holds_a_call = 3
+const holds_a_call = 3
+
+// Returns none, and does nothing, if there's no supplier to call.
+pub fn make_call(edit office: Office, held: [Hold]) -> Topic? {
+  supplier = try supplier_to_call(office, held)
+  Topic.statement(supplier, go_through_statement(edit office, supplier))
+}
+
+// The holds are assessed again after each inquiry, since it may clear others, or leave its own.
+fn go_through_statement(edit office: Office, supplier: Supplier) -> List<Inquiry> {
+  claim is_routine(old office, office) and office.calls == old office.calls
+
+  // Each hold is as it's assessed at that moment.
+  claim before investigate(asking, hold) {
+    asking.books.is_held(hold.place) and hold == holds.assess(asking, hold.place)
+  }
+
+  // It takes only this supplier's overdue holds that need a call, and its copies.
+  claim before investigate(asking, hold) {
+    asking.deals[hold.place.order].supplier == supplier
+      and hold.needs_call
+      and (hold.is_overdue or hold.cause == :duplicate)
+  }
+
+  claim every place: Place {
+    if office.books.is_held(place) and office.deals[place.order].supplier == supplier {
+      not is_copy(office.books.orders[place.order].entries, place.entry)
+    }
+  }
+
+  var made = List<Inquiry>()
+  for _ in 0..holds_a_call {
+    hold = next_hold(office, holds.all(office), supplier) else break
+    made.push(inquire(edit office, hold))
+  }
+
+  while next_copy(office, holds.all(office), supplier) is some(hold) {
+    made.push(inquire(edit office, hold))
+  }
+
+  made
+}
 
 // The supplier with the most billed on holds that are overdue and need a call.
-pub fn supplier_to_call(office: Office, held: [Hold]) -> Supplier? {
+fn supplier_to_call(office: Office, held: [Hold]) -> Supplier? {
   claim (result is none) == every hold in held { not (hold.is_overdue and hold.needs_call) }
   claim if result is some(chosen) {
     held.any(hold => is_for(office, hold, chosen)) and every other: Supplier {
@@ -24,7 +69,7 @@ pub fn supplier_to_call(office: Office, held: [Hold]) -> Supplier? {
 }
 
 // The oldest of this supplier's holds that are overdue and need a call.
-pub fn next_hold(office: Office, held: [Hold], supplier: Supplier) -> Hold? {
+fn next_hold(office: Office, held: [Hold], supplier: Supplier) -> Hold? {
   claim (result is none) == every hold in held { not is_for(office, hold, supplier) }
   claim if result is some(chosen) {
     held.has(chosen) and is_for(office, chosen, supplier) and every other in held {
@@ -40,7 +85,7 @@ pub fn next_hold(office: Office, held: [Hold], supplier: Supplier) -> Hold? {
   theirs.min_by(hold => (office.books.entry(hold.place).invoice.arrived_on, hold.number))
 }
 
-pub fn next_copy(office: Office, held: [Hold], supplier: Supplier) -> Hold? {
+fn next_copy(office: Office, held: [Hold], supplier: Supplier) -> Hold? {
   held.first_where(
     hold => hold.cause == :duplicate and office.deals[hold.place.order].supplier == supplier
   )

@@ -1,4 +1,3 @@
-import ../rules/ledger { Place }
 import ../rules/papers { Day, Invoice }
 import ../world/cast { Clerk, Site }
 import ../world/deals { Deal }
