@@ -4,7 +4,7 @@ import ../rules/ledger { Place }
 import ../rules/tolerances { Tolerances }
 import ../world/cast { Clerk, Site, Supplier }
 import ./diary { Diary, Note }
-import ./office { Office, Threshold }
+import ./office { Office, Patience }
 import ./quarter { Decision, Quarter }
 import ./calls
 import ./costs
@@ -19,7 +19,7 @@ type Slider = Int where 0 <= it <= 50
 // A hold is picked by a count, since a generated Place would seldom be on hold.
 pub type Move =
   | tolerate(price: Slider, quantity: Slider)
-  | call_below(Threshold)
+  | call_below(Patience)
   | assign(Site, Clerk)
   | call_first(pick: u8, is_urgent: Bool)
   | pay_anyway(pick: u8)
@@ -36,7 +36,7 @@ fn picked(seen: Office, pick: u8) -> Place {
 pub fn decision_for(seen: Office, move: Move) -> Decision? {
   match move {
     :tolerate(price, quantity) => Decision.tolerate(Tolerances { price, quantity })
-    :call_below(threshold) => Decision.call_below(threshold)
+    :call_below(patience) => Decision.call_below(patience)
     :assign(site, clerk) => Decision.assign(site, clerk, 0)
     :call_first(pick, is_urgent) => Decision.set_urgent(picked(seen, pick), is_urgent)
     :pay_anyway(pick) => Decision.pay_anyway(picked(seen, pick))
@@ -162,7 +162,7 @@ test "paying a copy anyway overpays by all of it, and makes no difference to any
   seed: u32,
 ) {
   var lived = Quarter(seed)
-  for repeat in holds.all(lived.office).filter(hold => hold.cause == :duplicate) {
+  for repeat in holds.all(lived.office).filter(hold => hold.cause == :copy) {
     overpaid = lived.costs().overpaid()
     others = holds.all(lived.office).filter(hold => hold.place != repeat.place)
     lived.decide(:pay_anyway(repeat.place))

@@ -16,7 +16,7 @@ test "what a tolerance lets through is overpaid, and no cent is counted twice" {
   expect to_date(office).total() == 100 * 1020 - 97 * 1000
 }
 
-test "paying ahead of a receipt costs nothing if the goods came, but a duplicate costs it all" {
+test "paying ahead of a receipt costs nothing if the goods came, but a copy costs it all" {
   var deal = sample(none)
   deal.invoices.push(copy deal.invoices[0])
   var office = Office([deal], 0)

@@ -39,9 +39,8 @@ pub fn all(office: Office) -> List<Hold> {
 pub fn assess(office: Office, place: Place) -> Hold {
   // No hold is left to wait unless it's waiting for a paper, which is likely enough to come.
   claim result.needs_call or result.cause.is_waiting
-  claim result.needs_call == not (result.forecast is some(seen) and seen.chance >= office.threshold)
-  claim (result.cause == :duplicate)
-    == is_copy(office.books.orders[place.order].entries, place.entry)
+  claim result.needs_call == not (result.forecast is some(seen) and seen.chance >= office.patience)
+  claim (result.cause == :copy) == is_copy(office.books.orders[place.order].entries, place.entry)
 
   // The forecast goes by the site that owes the paper, and by how long that has been missing.
   spec papers = office.books.orders[place.order]
@@ -79,7 +78,7 @@ pub fn assess(office: Office, place: Place) -> Hold {
     site,
     cause,
     forecast,
-    needs_call: (forecast?.chance else 0) < office.threshold,
+    needs_call: (forecast?.chance else 0) < office.patience,
   }
 }
 
@@ -92,7 +91,7 @@ pub fn offer_on(office: Office, place: Place) -> Offer {
 pub fn offer_for(office: Office, place: Place, sum: Int) -> Offer {
   supplier = office.deals[place.order].supplier
   invoice = office.books.entry(place).invoice
-  is_owed = not office.books.orders[place.order].is_duplicate(place.entry)
+  is_owed = not office.books.orders[place.order].is_copy_at(place.entry)
   cents = if is_owed { sum * supplier.discount / 100 } else { 0 }
   Offer { cents, last_day: invoice.arrived_on + supplier.days }
 }

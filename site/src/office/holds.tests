@@ -11,7 +11,7 @@ test "a hold is left alone until it has waited longer than its warehouse takes" 
   expect all(office)[0].needs_call
 }
 
-test "the same wait is usual at a slow warehouse and overdue at a quick one" {
+test "the same wait is usual at a slow warehouse and too long at a quick one" {
   var office = seasoned([sample(none, site: :reno), sample(none, site: :laredo)])
   office.lags[Int(Site.laredo)].learn(:took(9))
   idle(edit office, 5)

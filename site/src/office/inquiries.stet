@@ -7,7 +7,7 @@ import ./routine { is_routine }
 
 pub fn inquire(edit office: Office, hold: Hold) -> Inquiry {
   proved require office.books.is_held(hold.place)
-  proved require (hold.cause == :duplicate)
+  proved require (hold.cause == :copy)
     == is_copy(office.books.orders[hold.place.order].entries, hold.place.entry)
   claim is_routine(old office, office) and office.calls == old office.calls
 
@@ -18,16 +18,16 @@ pub fn inquire(edit office: Office, hold: Hold) -> Inquiry {
 
 pub fn investigate(edit office: Office, hold: Hold) -> Finding {
   proved require office.books.is_held(hold.place)
-  proved require (hold.cause == :duplicate)
+  proved require (hold.cause == :copy)
     == is_copy(office.books.orders[hold.place.order].entries, hold.place.entry)
   claim is_routine(old office, office)
 
   // A call cancels a copy, and no other invoice.
   claim before Ledger.rule(_, place, ruling) {
-    place == hold.place and (ruling == :cancel) == (hold.cause == :duplicate)
+    place == hold.place and (ruling == :cancel) == (hold.cause == :copy)
   }
 
-  claim if hold.cause == :duplicate {
+  claim if hold.cause == :copy {
     office.books.entry(hold.place).was_settled(:person(:cancel), office.today)
   }
 
@@ -45,7 +45,7 @@ pub fn investigate(edit office: Office, hold: Hold) -> Finding {
 
   id = hold.place.order
   match hold.cause {
-    :duplicate => {
+    :copy => {
       office.books.rule(hold.place, :cancel, office.today)
       :canceled
     }

@@ -10,7 +10,7 @@ import ./routine { has_mail_up_to, has_todays_mail, is_routine, is_truthful }
 pub const opening_tolerances = Tolerances { price: 3, quantity: 0 }
 
 // A hold needs a call once the chance that its paper comes unprompted is below this percentage.
-pub type Threshold = Int where 1 <= it <= 100
+pub type Patience = Int where 1 <= it <= 100
 
 // What a call turned up. A paper that was `hurried` would have come anyway.
 pub type Finding = hurried | found_lost | corrected(saved: Int) | canceled
@@ -30,7 +30,7 @@ pub data Office {
   today: Day,
   books: Ledger,
   lags: List<Lag>,
-  threshold: Threshold = 50,
+  patience: Patience = 50,
   // Each clerk's sites. Every site is in just one of the lists.
   desks: List<List<Site>> = [[:joliet, :savannah, :laredo], [:reno, :purchasing], [:tacoma]],
   // The holds that the team leader has put at the front of the line, whatever their forecast.

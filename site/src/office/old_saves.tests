@@ -23,7 +23,9 @@ fn mix(edit digest: Int, text: Str) {
 
 fn mix_verdicts(edit digest: Int, seen: Office) {
   for hold in holds.all(seen) {
-    mix(edit digest, "{hold.number} {hold.cause.name} {hold.needs_call};")
+    // The digests were taken when this cause had another name.
+    cause = if hold.cause == :copy { "duplicate" } else { hold.cause.name }
+    mix(edit digest, "{hold.number} {cause} {hold.needs_call};")
   }
 }
 

@@ -8,13 +8,13 @@ import ../world/cast { Clerk, Site, Supplier }
 import ../world/deals
 import ./calls
 import ./costs { Costs }
-import ./office { Office, Threshold }
+import ./office { Office, Patience }
 import ./prices
 import ./routine { is_truthful, keeps_settings }
 
 pub type Decision =
   | tolerate(Tolerances)
-  | call_below(Threshold)
+  | call_below(Patience)
   | assign(site: Site, clerk: Clerk, position: Size)
   | set_urgent(place: Place, is_urgent: Bool)
   | pay_anyway(Place)
@@ -127,7 +127,7 @@ spec fn is_carried_out(decision: Decision, was: Office, now: Office) -> Bool {
       and every id, order in was.books.orders {
         only_cleared(order.entries, now.books.orders[id].entries, limits, was.today)
       }
-    :call_below(threshold) => now == Office { ..was, threshold }
+    :call_below(patience) => now == Office { ..was, patience }
     :assign(site, clerk, _) => now == Office { ..was, desks: now.desks }
       and now.desks.size == was.desks.size
       and every at, desk in now.desks {
@@ -184,7 +184,7 @@ pub fn Quarter.decide(edit self, decision: Decision) {
   if @is_over() { return }
   match decision {
     :tolerate(limits) => @office.books.set_tolerances(limits, @office.today)
-    :call_below(threshold) => @office.threshold = threshold
+    :call_below(patience) => @office.patience = patience
     :assign(site, clerk, position) => @office.assign(site, clerk, position)
     :set_urgent(place, is_urgent) => {
       @office.urgent.retain(other => other != place)

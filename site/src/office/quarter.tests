@@ -104,7 +104,7 @@ test "after any decisions, each site has one clerk" (decisions: List<Decision>) 
 test "a copy stays on hold when a receipt comes, and the real invoice is paid" {
   var quarter = Quarter(6)
   run_until(edit quarter, "Mar 16")
-  expect call_needed_for(quarter, 4378) == :duplicate
+  expect call_needed_for(quarter, 4378) == :copy
   while not quarter.is_over() { quarter.finish_day() }
   expect outcome(quarter, 4375) == ("Mar 19", :person(:pay_what_matches), 730_800)
   expect dollars_and_holds(quarter) == (24_225, 240)
@@ -138,7 +138,7 @@ test "a copy is held on arrival, though every receipt on its order is in" {
   var quarter = Quarter(1)
   run_until(edit quarter, "Mar 12")
   expect quarter.office.books.orders[place_of(quarter.office, 4351).order].receipts.size == 3
-  expect call_needed_for(quarter, 4351) == :duplicate
+  expect call_needed_for(quarter, 4351) == :copy
   quarter.finish_day()
   expect outcome(quarter, 4348) == ("Mar 12", :person(:pay_what_matches), 768_400)
 }

@@ -18,7 +18,7 @@ pub spec fn keeps_settings(was: Office, now: Office) -> Bool {
   now.deals == was.deals
     and now.books.orders.size == was.books.orders.size
     and now.books.tolerances == was.books.tolerances
-    and now.threshold == was.threshold
+    and now.patience == was.patience
     and now.desks == was.desks
     and now.statement_clerk == was.statement_clerk
 }

@@ -34,7 +34,7 @@ fn arrival(model: Office, place: Place) -> Int { model.books.entry(place).invoic
 
 fn overdue_with(model: Office, supplier: Supplier) -> List<Hold> {
   found = holds_with(model, supplier).filter(hold => {
-    hold.needs_call and hold.cause != :duplicate and model.today - arrival(model, hold.place) >= 21
+    hold.needs_call and hold.cause != :copy and model.today - arrival(model, hold.place) >= 21
   })
 
   found.sorted_by(hold => hold.number).sorted_by(hold => arrival(model, hold.place))
@@ -56,7 +56,7 @@ fn statement_call(edit model: Office) -> Topic? {
   }
 
   for hold in holds_with(model, supplier) {
-    if hold.cause == :duplicate { inquiries.push(call_about(edit model, hold)) }
+    if hold.cause == :copy { inquiries.push(call_about(edit model, hold)) }
   }
 
   Topic.statement(supplier, inquiries)

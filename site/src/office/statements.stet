@@ -29,7 +29,7 @@ fn go_through_statement(edit office: Office, supplier: Supplier) -> List<Inquiry
   claim before investigate(asking, hold) {
     asking.deals[hold.place.order].supplier == supplier
       and hold.needs_call
-      and (hold.is_overdue or hold.cause == :duplicate)
+      and (hold.is_overdue or hold.cause == :copy)
   }
 
   claim every place: Place {
@@ -87,7 +87,7 @@ fn next_hold(office: Office, held: [Hold], supplier: Supplier) -> Hold? {
 
 fn next_copy(office: Office, held: [Hold], supplier: Supplier) -> Hold? {
   held.first_where(
-    hold => hold.cause == :duplicate and office.deals[hold.place.order].supplier == supplier
+    hold => hold.cause == :copy and office.deals[hold.place.order].supplier == supplier
   )
 }
 

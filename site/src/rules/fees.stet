@@ -14,7 +14,7 @@ pub fn due_on(order: Order, at: Int) -> Day? {
   claim (result is none) == is_copy(order.entries, at)
   claim if result is some(day) { day == order.entries[at].invoice.arrived_on + 20 }
 
-  if order.is_duplicate(at) { none } else { order.entries[at].invoice.arrived_on + days_to_pay }
+  if order.is_copy_at(at) { none } else { order.entries[at].invoice.arrived_on + days_to_pay }
 }
 
 pub fn is_overdue(order: Order, at: Int, today: Day) -> Bool {

@@ -58,10 +58,11 @@ pub fn Lag.expected(self, waited: Int) -> Int? {
   lags.get(lags.size / 2)
 }
 
+// The median of all the lags. A report can take 0 days, so only a wait of -1 leaves none out.
 pub fn Lag.usual(self) -> Int? { @expected(-1) }
 
 // How many days pass before the chance falls below `least`.
-pub fn Lag.patience(self, least: Percent) -> Int {
+pub fn Lag.days_to_wait(self, least: Percent) -> Int {
   require least > 0
   claim @chance(result) < least
   claim every waited in 0..result { @chance(waited) >= least }

@@ -8,7 +8,7 @@ pub fn lag_of(days: [Size], lost: Size = 0) -> Lag {
 test "the chance falls as the days pass" {
   lag = lag_of([1, 2, 2, 3, 3, 3, 4, 6], lost: 1)
   expect [0, 1, 2, 3, 4, 5, 6].map(waited => lag.chance(waited)) == [80, 77, 71, 50, 33, 33, 0]
-  expect (lag.patience(50), lag.patience(51), lag.patience(100)) == (4, 3, 0)
+  expect (lag.days_to_wait(50), lag.days_to_wait(51), lag.days_to_wait(100)) == (4, 3, 0)
 }
 
 test "the expected day moves out once the usual one has passed" {

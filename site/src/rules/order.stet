@@ -71,7 +71,7 @@ pub fn Order.new(take lines: List<Line>) -> Order { Order { lines } }
 
 // The invoice is on hold, and would clear under these tolerances.
 fn Order.is_ready(self, at: Int, limits: Tolerances) -> Bool {
-  @entries[at].is_held() and not @is_duplicate(at) and @matches(@entries[at].invoice, limits)
+  @entries[at].is_held() and not @is_copy_at(at) and @matches(@entries[at].invoice, limits)
 }
 
 pub fn Order.matches(self, invoice: Invoice, limits: Tolerances) -> Bool {
@@ -85,7 +85,7 @@ pub fn Order.matches(self, invoice: Invoice, limits: Tolerances) -> Bool {
 }
 
 // A copy bills for the same delivery as an earlier invoice. It never matches.
-pub fn Order.is_duplicate(self, at: Int) -> Bool {
+pub fn Order.is_copy_at(self, at: Int) -> Bool {
   claim result == is_copy(@entries, at)
 
   delivered_on = @entries[at].invoice.delivered_on
@@ -100,7 +100,7 @@ pub fn Order.free(self, item: Int) -> Units {
 
 // How many of a held line's units have a received unit to match. Nothing on a copy does.
 pub fn Order.support(self, at: Int, item: Int) -> Units {
-  if @is_duplicate(at) { 0 } else { min(@entries[at].invoice.lines[item].units, @free(item)) }
+  if @is_copy_at(at) { 0 } else { min(@entries[at].invoice.lines[item].units, @free(item)) }
 }
 
 pub fn Order.received(self, item: Int) -> Int { @receipts.sum(receipt => receipt.units_of(item)) }
@@ -199,7 +199,7 @@ fn Order.settle(edit self, at: Int, authority: Authority, day: Day) {
   }
 
   payments = List.filled_by(@lines.size, item => @payment(at, item, authority))
-  is_for_copy = @is_duplicate(at)
+  is_for_copy = @is_copy_at(at)
   @entries[at].settlement = Settlement { day, authority, payments, is_for_copy }
 }
 

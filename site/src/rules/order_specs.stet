@@ -75,7 +75,7 @@ spec fn took_a_risk(entry: Entry) -> Bool {
 // Copies
 
 // An invoice that was filed earlier, held or settled, bills for the same delivery. This is worded
-// apart from `is_duplicate`, so as to check it.
+// apart from `is_copy_at`, so as to check it.
 pub spec fn is_copy(entries: [Entry], at: Int) -> Bool {
   any earlier in 0..at {
     entries[earlier].invoice.delivered_on == entries[at].invoice.delivered_on

@@ -9,7 +9,7 @@ pub table Cause | label: Str          | is_waiting: Bool {
   price         | "Price too high"    | false
   short         | "Short delivery"    | false
   beyond_order  | "More than ordered" | false
-  duplicate     | "Billed twice"      | false
+  copy          | "Billed twice"      | false
 }
 
 // These four are worded apart from the code below and from `Tolerances`, so as to check them.
@@ -60,7 +60,7 @@ spec fn stays_short(order: Order, at: Int, item: Int, limits: Tolerances) -> Boo
 
 // A fault that no paper could mend is named ahead of a missing receipt, since waiting is no use.
 pub fn cause_of(order: Order, at: Int, limits: Tolerances) -> Cause {
-  claim (result == :duplicate) == is_copy(order.entries, at)
+  claim (result == :copy) == is_copy(order.entries, at)
   claim (result == :no_order) == (order.filed_on is none and not is_copy(order.entries, at))
   claim if result == :price {
     any item in 0..order.lines.size { is_too_dear(order, at, item, limits) }
@@ -83,7 +83,7 @@ pub fn cause_of(order: Order, at: Int, limits: Tolerances) -> Cause {
     (result == :no_receipt) == (is_missing and not is_hopeless)
   }
 
-  if order.is_duplicate(at) { return :duplicate }
+  if order.is_copy_at(at) { return :copy }
   if order.filed_on is none { return :no_order }
 
   for item, billed in order.entries[at].invoice.lines {
@@ -156,7 +156,7 @@ pub fn held_ahead(order: Order, at: Int) -> Int? {
   }
 
   for earlier in 0..at {
-    if order.entries[earlier].is_held() and not order.is_duplicate(earlier) { return earlier }
+    if order.entries[earlier].is_held() and not order.is_copy_at(earlier) { return earlier }
   }
 
   none

@@ -31,7 +31,7 @@ test "faults that no receipt could mend are named before the receipt comes" {
   order.bill(invoice(1, 50, price: 1001), exact)
   order.bill(invoice(2, 101), exact)
   order.bill(invoice(1, 50), exact)
-  expect [0, 1, 2].map(at => cause_of(order, at, exact)) == [:price, :beyond_order, :duplicate]
+  expect [0, 1, 2].map(at => cause_of(order, at, exact)) == [:price, :beyond_order, :copy]
 }
 
 test "a price can't be faulted before the order is on file" {

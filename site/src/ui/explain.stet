@@ -23,7 +23,7 @@ pub fn cause(hold: Hold, today: Day) -> Text {
     :short =>
       "{hold.site.label} has reported a short delivery on this order, so too few units are left."
     :beyond_order => "It bills for more units than are left unpaid on the order."
-    :duplicate => "An earlier invoice bills for the same delivery."
+    :copy => "An earlier invoice bills for the same delivery."
   }
 }
 

@@ -10,7 +10,7 @@ test "the sums on hold and at stake are those of the held invoices" with test_ta
     supplier = seen.deals[hold.place.order].supplier
     cents = invoice.lines.sum(line => line.units * line.price)
     if hold.needs_call { to_call += cents } else { to_wait += cents }
-    if hold.cause != :duplicate and invoice.arrived_on + supplier.days >= 5 {
+    if hold.cause != :copy and invoice.arrived_on + supplier.days >= 5 {
       at_stake += cents * supplier.discount / 100
     }
   }

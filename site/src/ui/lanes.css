@@ -27,7 +27,7 @@
 }
 .day { justify-content: center; gap: 2px; padding-inline: 2px; }
 .bay { padding-inline: 8px; border-radius: 6px 6px 0 0; }
-.overdue, .bay { background: color-mix(in srgb, var(--call-text) 6%, transparent); }
+.past-cutoff, .bay { background: color-mix(in srgb, var(--call-text) 6%, transparent); }
 .cutoff::before { content: ""; position: absolute; inset: 0 auto 0 -1px; border-left: 2px dashed var(--call-text); }
 
 .bar {

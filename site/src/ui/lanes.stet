@@ -44,7 +44,9 @@ view Axis() {
 
 view Lane(site: Site) {
   live learned = session.office.lag(site)
-  live patience = @learned.patience(session.office.threshold)
+
+  // The dashed line stands at this many days.
+  live cutoff = @learned.days_to_wait(session.office.patience)
   live tallest = @learned.outcomes.map(outcome => @learned.count(outcome)).max() else 1
   live held = session.held.filter(hold => hold.site == site)
 
@@ -55,7 +57,7 @@ view Lane(site: Site) {
     </div>
     <div class="track">
       for days in 0..=last_column {
-        <div class="day" class.overdue={days >= @patience} class.cutoff={days == @patience}>
+        <div class="day" class.past-cutoff={days >= @cutoff} class.cutoff={days == @cutoff}>
           <span class="bar" style.height="{@learned.count(:took(days)) * 100 / @tallest}%"></span>
           <Marks held={@held.filter(hold => column_of(hold) == days)} room={7}/>
         </div>

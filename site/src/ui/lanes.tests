@@ -28,7 +28,8 @@ test "each lane draws its own site's lag, with the line where the odds turn" {
       cell = ".{site.name} .day:nth-child({days + 1})"
       height = lags.count(other => other == days) * 100 / most
       expect (tab.attribute(css("{cell} .bar"), "style") else "").contains(" {height}%")
-      expect (tab.count(css("{cell}.overdue")) == 1) == (lags.count(other => other > days) <= lost)
+      expect (tab.count(css("{cell}.past-cutoff")) == 1)
+        == (lags.count(other => other > days) <= lost)
     }
   }
 }
@@ -44,8 +45,8 @@ test "a mark is in the column for its wait, and needs a call just when it's past
     expect tab.count(css("{cell} [aria-label='Hold {hold.number}']")) == 1
   }
 
-  expect tab.count(css(".overdue .call")) > 0 and tab.count(css(".day .wait")) > 0
-  expect tab.count(css(".overdue .wait, .bay .wait, .day:not(.overdue) .call")) == 0
+  expect tab.count(css(".past-cutoff .call")) > 0 and tab.count(css(".day .wait")) > 0
+  expect tab.count(css(".past-cutoff .wait, .bay .wait, .day:not(.past-cutoff) .call")) == 0
   hidden = tab.texts(css(".more")).sum(text => text.to_int() else 0)
   expect tab.count(css(".mark")) + hidden == held.size
 }

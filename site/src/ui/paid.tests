@@ -111,7 +111,7 @@ fn hasty_quarter(seed: u32, today: QuarterDay, day: QuarterDay = 0) -> Diary {
   books = Diary { seed, today: day }.replay().office.books
   var notes = List<Note>()
   for at, place in books.holds() {
-    if at % 3 == 0 or books.orders[place.order].is_duplicate(place.entry) {
+    if at % 3 == 0 or books.orders[place.order].is_copy_at(place.entry) {
       notes.push(Note { day, decision: :pay_anyway(place) })
     }
   }

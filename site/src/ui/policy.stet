@@ -92,7 +92,7 @@ view Preview(limits: Tolerances) {
 }
 
 view Patience() {
-  live threshold = session.office.threshold
+  live patience = session.office.patience
 
   <hgroup class="patience">
     <h2>"Patience"</h2>
@@ -100,8 +100,8 @@ view Patience() {
   </hgroup>
   <Slider
     label="Call once the chance is under"
-    reading="{@threshold}%"
-    setting={@threshold}
+    reading="{@patience}%"
+    setting={@patience}
     min="5"
     max="100"
     step="5"
