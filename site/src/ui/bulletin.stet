@@ -3,7 +3,7 @@ import icons { Icon }
 import ../world/calendar
 import ../world/cast { Clerk }
 import ../world/habits { Change }
-import ./cost_chart
+import ./explain
 import ./questions
 import ./session
 import ./words { dollars }
@@ -43,7 +43,7 @@ view Result() {
   <div class="result">
     <h2>"The quarter cost {dollars(session.current.costs().total())}"</h2>
     <p>
-      "{cost_chart.comparison(session.current)} "
+      "{explain.comparison(session.current)} "
       "You leave {session.held.size.with_noun("invoice", "invoices")} on hold, "
       "{session.overdue_count} of them overdue."
     </p>

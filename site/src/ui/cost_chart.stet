@@ -1,8 +1,7 @@
 // The quarter's costs day by day, beside what they would have been with no changes.
-import ../office/quarter { Quarter }
 import ../world/calendar
+import ./explain
 import ./session
-import ./words { dollars }
 
 // The plot's size, in the drawing's own units. The labels lie outside it.
 const day_width = 4
@@ -17,7 +16,7 @@ pub view CostChart() {
   <section class="panel">
     <hgroup>
       <h2>"What it has cost"</h2>
-      <p class="comparison">{comparison(session.current)}</p>
+      <p class="comparison">{explain.comparison(session.current)}</p>
     </hgroup>
     <svg
       viewBox="-38 -8 {plot_width + 42} {plot_height + 26}"
@@ -54,14 +53,6 @@ view Axes(top: Int) {
     x = (calendar.monday_of(week) + 1) * day_width
     <text x={x} y={plot_height + 15} text-anchor="middle">"Wk {week}"</text>
   }
-}
-
-// This is as things stand now, while the chart goes by the days that have ended.
-pub fn comparison(quarter: Quarter) -> Text {
-  saved = quarter.yardstick_costs().total() - quarter.costs().total()
-  if saved == 0 and quarter.evenings.is_empty() { return "Run the clock to see it add up." }
-  if saved == 0 { return "The same as if you'd changed nothing." }
-  "{dollars(saved.abs())} {if saved > 0 { "less" } else { "more" }} than if you'd changed nothing."
 }
 
 // The axis ends at a multiple of $4,000, so that its four steps are whole thousands.

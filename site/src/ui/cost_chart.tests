@@ -7,6 +7,7 @@ import ./playing {
   Step, open_hold, open_quarter, patience_slider, price_slider, take_step, units_slider,
 }
 import ./reading { figures, numbers, saved_quarter }
+import ./words { dollars }
 
 // The quarter's missed discounts, worked out from the papers and not by costs.stet.
 fn audit_missed(closed: Office) -> Int {

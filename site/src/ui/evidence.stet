@@ -106,7 +106,7 @@ fn trail(papers: Order) -> List<(Day, Text)> {
   }
 
   for entry in papers.entries {
-    name = "INV-{entry.invoice.number}"
+    name = words.invoice_number(entry.invoice.number)
     delivered = calendar.date(entry.invoice.delivered_on)
     steps.push((entry.invoice.arrived_on, "{name} arrived for the {delivered} delivery"))
     if entry.settlement is some(settled) {

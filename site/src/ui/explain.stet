@@ -1,6 +1,7 @@
-// Says in plain words why an invoice is on hold, or how it was settled.
+// Says in plain words why an invoice is on hold, how it was settled, and how the quarter is going.
 import ../office/holds { Forecast, Hold, Offer }
 import ../office/payouts { Payout }
+import ../office/quarter { Quarter }
 import ../rules/fees
 import ../rules/lag { Lag }
 import ../rules/order { Order }
@@ -44,7 +45,8 @@ pub fn caveat(hold: Hold, papers: Order) -> Text? {
     :no_order => "Its prices can't be checked until the order is on file."
     :no_receipt => {
       ahead = papers.entries[try triage.held_ahead(papers, hold.place.entry)]
-      "INV-{ahead.invoice.number} is also on hold, and may take those units first."
+      name = words.invoice_number(ahead.invoice.number)
+      "{name} is also on hold, and may take those units first."
     }
     else => none
   }
@@ -94,4 +96,12 @@ pub fn due(papers: Order, at: Int, today: Day) -> Text {
 pub fn late_fees(payout: Payout) -> Text {
   added = exact_dollars(payout.late_fees)
   "It was settled for {exact_dollars(payout.settled)}, plus {added} in late fees."
+}
+
+// This is as things stand now, while the cost chart goes by the days that have ended.
+pub fn comparison(quarter: Quarter) -> Text {
+  saved = quarter.yardstick_costs().total() - quarter.costs().total()
+  if saved == 0 and quarter.evenings.is_empty() { return "Run the clock to see it add up." }
+  if saved == 0 { return "The same as if you'd changed nothing." }
+  "{dollars(saved.abs())} {if saved > 0 { "less" } else { "more" }} than if you'd changed nothing."
 }

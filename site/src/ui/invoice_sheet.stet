@@ -13,19 +13,20 @@ import ./words
 
 pub view InvoiceLink(place: Place) {
   <button class="link" on.click={sheet.open(place)}>
-    "INV-{session.office.books.entry(place).invoice.number}"
+    {words.invoice_number(session.office.books.entry(place).invoice.number)}
   </button>
 }
 
 pub view InvoiceSheet(place: Place) {
   live entry = session.office.books.entry(place)
+  live name = words.invoice_number(@entry.invoice.number)
   live deal = session.office.deals[place.order]
 
   <dialog.Sheet side={:right} class="invoice" aria-label="Invoice" on.close={sheet.close()}>
     <div class="sheet">
       <header>
         <hgroup>
-          <h2>"INV-{@entry.invoice.number} · {words.exact_dollars(@entry.invoice.amount())}"</h2>
+          <h2>"{@name} · {words.exact_dollars(@entry.invoice.amount())}"</h2>
           <p>
             "{@deal.supplier.label} · {words.order_number(place.order)} · {@deal.warehouse.label}"
           </p>

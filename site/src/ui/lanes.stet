@@ -87,12 +87,13 @@ view Marks(held: [Hold], room: Size) {
   live ranked = held.sorted_by(hold => -hold.offer.left_on(session.today))
 
   for hold in @ranked[..min(room, @ranked.size)] {
+    name = words.invoice_number(hold.number)
     <button
       class="plain mark {if hold.needs_call { "call" } else { "wait" }}"
       class.hollow={hold.offer.left_on(session.today) == 0}
       tabindex="-1"
       aria-label="Hold {hold.number}"
-      data-tip="INV-{hold.number} · {words.dollars(hold.amount)} · {hold.cause.label}"
+      data-tip="{name} · {words.dollars(hold.amount)} · {hold.cause.label}"
       on.click={sheet.open(hold.place)}
     ></button>
   }

@@ -22,7 +22,7 @@ pub fn ask(question: Str, detail: Str, accept: Str, is_destructive: Bool = false
 pub action ask_to_pay_anyway(hold: Hold) {
   skip if running
 
-  question = "Pay INV-{hold.number} as billed?"
+  question = "Pay {words.invoice_number(hold.number)} as billed?"
   detail = "It doesn't match. Anything that wasn't agreed or delivered is an overpayment."
   if await ask(question, detail, "Pay in full") {
     session.decide_if(:sheet_is_open(hold.place), :pay_anyway(hold.place))

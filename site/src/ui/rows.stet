@@ -61,7 +61,7 @@ fn hold_row(office: Office, hold: Hold) -> HoldRow {
   HoldRow {
     order: hold.place.order,
     entry: hold.place.entry,
-    invoice: "INV-{hold.number}",
+    invoice: words.invoice_number(hold.number),
     supplier: office.deals[hold.place.order].supplier.label,
     site: hold.site.label,
     cause: hold.cause.label,
@@ -91,7 +91,7 @@ fn settled_row(office: Office, place: Place) -> SettledRow {
   SettledRow {
     order: place.order,
     entry: place.entry,
-    invoice: "INV-{entry.invoice.number}",
+    invoice: words.invoice_number(entry.invoice.number),
     supplier: office.deals[place.order].supplier.label,
     outcome: words.outcome(done.authority),
     day: done.day,

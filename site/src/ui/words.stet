@@ -18,6 +18,8 @@ pub fn percent(permille: Size) -> Text { "{permille / 10}.{permille % 10}%" }
 
 pub fn days(count: Int) -> Text { count.with_noun("day", "days") }
 
+pub fn invoice_number(number: Int) -> Text { "INV-{number}" }
+
 pub fn order_number(id: Int) -> Text { "PO-{7000 + id}" }
 
 pub fn outcome(authority: Authority) -> Str {
