@@ -2,8 +2,7 @@ import ../rules/papers { Day, Invoice }
 import ../world/cast { Clerk, Site }
 import ../world/deals { Deal }
 import ./calls
-import ./office { Finding }
-import ./samples { asked, idle, sample, seasoned }
+import ./samples { idle, sample, seasoned }
 
 // An invoice for 100 units at too high a price, which is Ben's unless its site is changed.
 fn dear(

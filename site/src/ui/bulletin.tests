@@ -1,6 +1,6 @@
 import test_tabs { css, open_tab }
 import ../office/diary { Diary }
-import ./playing { leave, open_quarter }
+import ./playing { open_quarter }
 import ./reading { figures }
 
 with test_tabs

@@ -3,11 +3,10 @@ import test_tabs { css, role }
 import ../office/diary { Diary, Note, QuarterDay }
 import ../office/samples { apr_12 }
 import ./playing { open_hold, open_quarter, price_slider }
-import ./reading { figures, find_row, find_settled }
+import ./reading { figures, find_row, find_settled, sentences }
 
 with test_tabs
 
-const sentences = css(".verdict p")
 const was_due = "It was due on Mar 12, and is overdue."
 
 test "a hold's sheet gives its due day, and then its fees so far and the day of the next" {

@@ -4,13 +4,11 @@ import ../office/diary { Diary, Note, QuarterDay }
 import ../office/office { Office }
 import ../rules/ledger { Place }
 import ./playing { open_quarter }
-import ./reading { figures, find_settled, number_in }
+import ./reading { figures, find_settled, number_in, sentences }
 import ./rows
 import ./words { dollars, exact_dollars }
 
 with test_tabs
-
-const sentences = css(".verdict p")
 
 const matched =
   "Every line was within the tolerances then in force: 0.3% on price and 0.0% on units."

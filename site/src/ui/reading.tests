@@ -3,6 +3,9 @@ import json
 import test_tabs { BrowserTab, css, role, wait }
 import ../office/diary { Diary, Note }
 
+// What an open sheet says of its invoice.
+pub const sentences = css(".verdict p")
+
 pub fn saved_quarter(tab: BrowserTab) -> Diary {
   json.decode<Diary>(tab.stored(:local, "quarter") else "")
 }
